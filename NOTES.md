@@ -1,0 +1,15 @@
+# Notes
+
+## Open questions for the owner
+- **Which comes first when ground is reported as both cleared and regrown in one year?** A year doesn't say. The clearing stands and the regrowth is set aside with a warning, since that can never count ground twice. It may miss a real repeat clearing.
+- **What is regrowth on ground with no earlier clearing on record?** It's set aside with a warning, and a later clearing there is a first clearing. If the ground was cleared before the records begin, add a clearing outline with an earlier year.
+- **Do gardens have years?** Here a garden holds for every year. So a clearing by outsiders on ground that only later became a garden appears in the gardens' account.
+- **May named areas overlap?** Here they may, as a river basin and a village's land would. Shared ground appears in each of them, and once in the whole territory.
+
+## Rules that must always hold
+1. Overlapping reports from one year never count the same ground twice.
+2. Ground is cleared for the first time only once, in the year of its earliest clearing report.
+3. Ground counts as cleared again only after recorded regrowth.
+4. In every year, the exact areas of all the categories add up to the territory's area.
+5. What happens in the community's gardens is never counted with what happens outside them.
+6. Ground outside the territory is never counted.
