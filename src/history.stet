@@ -1,0 +1,76 @@
+// What was reported about one patch of ground, and what that makes of it in each year.
+
+pub type Year = Int where 1000 <= it <= 9999
+
+// In any year, a patch is in exactly one category. Those that are changes happened in that year,
+// and the others carry on from earlier years.
+pub table Category | title: Str        | is_change: Bool {
+  first_clearing   | "First clearing"  | true
+  repeat_clearing  | "Repeat clearing" | true
+  regrowth         | "Regrowth"        | true
+  still_cleared    | "Still cleared"   | false
+  still_regrowing  | "Still regrowing" | false
+  never_cleared    | "Never cleared"   | false
+}
+
+// The years of the clearing and regrowth outlines that cover a patch, in any order.
+pub data History { cleared: List<Year> = [], regrown: List<Year> = [] }
+
+fn History.last_clearing_before(self, year: Year) -> Year? {
+  claim if result is some(last) { last < year and @cleared.has(last) }
+  claim every earlier in @cleared {
+    if earlier < year { result is some(last) and earlier <= last }
+  }
+
+  @cleared.filter(earlier => earlier < year).max()
+}
+
+// Regrowth only counts in a year after a clearing, and with no clearing reported beside it.
+pub fn History.category(self, year: Year) -> Category {
+  is_cleared = @cleared.has(year)
+  last_clearing = @last_clearing_before(year) else {
+    return if is_cleared { :first_clearing } else { :never_cleared }
+  }
+
+  if @regrown.any(regrown => last_clearing < regrown < year) {
+    return if is_cleared { :repeat_clearing } else { :still_regrowing }
+  }
+
+  if @regrown.has(year) and not is_cleared { :regrowth } else { :still_cleared }
+}
+
+// Only which years have a report matters, and not how many reports there are, or their order.
+pub proof fn repeated_reports_change_nothing(a: History, b: History, year: Year) {
+  require every reported: Year { a.cleared.has(reported) == b.cleared.has(reported) }
+  require every reported: Year { a.regrown.has(reported) == b.regrown.has(reported) }
+  claim a.category(year) == b.category(year)
+}
+
+pub proof fn first_clearing_is_the_earliest_report(history: History, year: Year) {
+  claim (history.category(year) == :first_clearing) == (history.cleared.min() == year)
+}
+
+pub proof fn cleared_again_only_after_regrowth(history: History, earlier: Year, later: Year) {
+  require earlier < later, history.cleared.has(earlier)
+  claim if history.category(later) is :first_clearing | :repeat_clearing {
+    any regrown in history.regrown { earlier < regrown < later }
+  }
+}
+
+pub proof fn clearing_after_regrowth_is_counted(history: History, regrown: Year, later: Year) {
+  require regrown < later, history.cleared.has(later), history.regrown.has(regrown)
+  require any cleared in history.cleared { cleared < regrown }
+  require every cleared in history.cleared { cleared < regrown or cleared >= later }
+  claim history.category(later) == :repeat_clearing
+}
+
+// No change is made up, and ground that's reported as cleared never passes for forest.
+pub proof fn categories_agree_with_reports(history: History, year: Year) {
+  claim match history.category(year) {
+    :first_clearing | :repeat_clearing => history.cleared.has(year)
+    :still_cleared => any cleared in history.cleared { cleared < year }
+    :regrowth => history.regrown.has(year) and not history.cleared.has(year)
+    :still_regrowing => not history.cleared.has(year)
+    :never_cleared => every cleared in history.cleared { cleared > year }
+  }
+}
