@@ -1,0 +1,105 @@
+// Exact areas, in square meters.
+import big { Integer, Nat }
+
+pub type Denominator = Nat where not it.is_zero()
+
+// A sum of fractions, with one numerator for each denominator. Outlines cross between whole meters,
+// and each crossing may bring a new denominator. A common one would run to many thousands of digits
+// and slow down every addition, so it's only worked out when it's needed.
+pub type Area { numerators: Map<Denominator, Integer> }
+
+// An area's value is the sum of `numerator(d) / d` over every d. So if the numerators of some areas
+// add up for every d, the areas add up exactly.
+pub spec fn Area.numerator(self, denominator: Denominator) -> Int {
+  if @numerators.get(denominator) is some(numerator) { numerator.value() } else { 0 }
+}
+
+pub fn Area.zero() -> Area {
+  claim every d: Denominator { result.numerator(d) == 0 }
+
+  Area { numerators: Map() }
+}
+
+pub fn Area.add_fraction(edit self, numerator: Integer, denominator: Denominator) {
+  claim every d: Denominator {
+    @numerator(d) == (old self).numerator(d) + if d == denominator { numerator.value() } else { 0 }
+  }
+
+  edit sum = @numerators.get_or_insert(denominator, Integer.from_int(0))
+  sum = sum.add(numerator)
+  if sum.is_zero() { _ = @numerators.swap_remove(denominator) }
+}
+
+pub fn Area.add(edit self, other: Area) {
+  claim every d: Denominator {
+    @numerator(d) == (old self).numerator(d) + other.numerator(d)
+  }
+
+  for denominator, numerator in other.numerators { @add_fraction(numerator, denominator) }
+}
+
+// A fraction in its lowest terms, so that `==` compares values.
+pub data Fraction { numerator: Integer, denominator: Integer }
+
+fn gcd(a: Integer, b: Integer) -> Integer { a.magnitude.gcd(b.magnitude).to_integer() }
+
+fn floor_div(dividend: Integer, divisor: Integer) -> Integer {
+  (dividend.div_rem_floor(divisor) else panic("a denominator is never zero")).quotient
+}
+
+pub fn Fraction.new(numerator: Integer, denominator: Integer) -> Fraction {
+  require denominator.sign() > 0
+
+  common = gcd(numerator, denominator)
+  Fraction { numerator: floor_div(numerator, common), denominator: floor_div(denominator, common) }
+}
+
+// This is Knuth's addition (TAOCP 4.5.1). If `other` is short, it never needs the gcd of two long
+// numbers, which is slow.
+fn Fraction.plus(self, other: Fraction) -> Fraction {
+  shared = gcd(@denominator, other.denominator)
+  own = floor_div(@denominator, shared)
+  sum = @numerator.mul(floor_div(other.denominator, shared)).add(other.numerator.mul(own))
+  common = gcd(sum, shared)
+  Fraction {
+    numerator: floor_div(sum, common),
+    denominator: own.mul(floor_div(other.denominator, common)),
+  }
+}
+
+// Writes a mixed number, such as "12", "12 1/3" or "-0 1/2". The whole part is always there, since
+// a spreadsheet would read "1/2" as a date.
+pub Fraction is Shown {
+  fn text(self) -> Text {
+    parts = @numerator.abs().div_rem_floor(@denominator) else panic("a denominator is never zero")
+    whole = if @numerator.negative { "-{parts.quotient}" } else { "{parts.quotient}" }
+    if parts.remainder.is_zero() { whole } else { "{whole} {parts.remainder}/{@denominator}" }
+  }
+}
+
+pub fn Area.exact(self) -> Fraction {
+  var sum = Fraction(Integer.from_int(0), Integer.from_int(1))
+  for denominator, numerator in @numerators {
+    sum = sum.plus(Fraction(numerator, denominator.to_integer()))
+  }
+
+  sum
+}
+
+// Rounds the exact area to the nearest square meter, and a half upward.
+pub fn Area.rounded(self) -> Int {
+  // Each fraction is cut off after 64 binary places, so the sum falls short by less than one last
+  // place for each. That settles the answer unless the area is at, or very near, a half.
+  var estimate = Integer.from_int(1).shl(63)
+  for denominator, numerator in @numerators {
+    estimate = estimate.add(floor_div(numerator.shl(64), denominator.to_integer()))
+  }
+
+  var nearest = estimate.shr(64)
+  if nearest != estimate.add_int(@numerators.size).shr(64) {
+    Fraction { numerator, denominator } = @exact()
+    nearest = floor_div(numerator.mul_int(2).add(denominator), denominator.mul_int(2))
+  }
+
+  nearest.to_int() else panic("an area on the grid fits in an Int")
+}
