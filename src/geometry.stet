@@ -1,0 +1,135 @@
+// Exact points, edges and trapezoids. x grows to the right, which is east, and y grows upward.
+import big { Integer }
+import ./area { Area }
+
+// This is well beyond any map grid of the Earth, and keeps every product here within an i128.
+pub const max_meters = 100_000_000
+
+pub type Meters = Int where -max_meters <= it <= max_meters
+pub data Corner { x: Meters, y: Meters }
+pub Corner is Ordered
+
+// The corners of a closed line, in order. The last is joined to the first.
+pub type Ring = List<Corner>
+
+const max_scale = 8 * max_meters * max_meters
+const max_scaled: i128 = i128(3) * max_meters * max_scale
+pub type Scale = Int where 1 <= it <= max_scale
+pub type Scaled = i128 where -max_scaled <= it <= max_scaled
+
+// The point (x / scale, y / scale), which is a corner or a place where two edges cross.
+pub data Point { x: Scaled, y: Scaled, scale: Scale }
+
+// A coordinate in its lowest terms, so that `==` compares values.
+pub data Coordinate { numerator: i128, denominator: Int }
+
+pub fn Corner.point(self) -> Point { Point { x: @x, y: @y, scale: 1 } }
+
+pub fn Point.easting(self) -> Coordinate {
+  common = Int(@x % @scale).gcd(@scale)
+  Coordinate { numerator: @x / common, denominator: @scale / common }
+}
+
+// Returns the sign of a / a_scale - b / b_scale. Multiplying across could overflow, so it's only
+// done to the fractional parts.
+fn compare_scaled(a: Scaled, a_scale: Scale, b: Scaled, b_scale: Scale) -> i128 {
+  claim never panics
+  claim (result < 0) == (a * b_scale < b * a_scale)
+  claim (result == 0) == (a * b_scale == b * a_scale)
+
+  if a_scale == b_scale { return (a - b).sign() }
+
+  (a_whole, a_part) = (a.floor_div(a_scale), a.floor_mod(a_scale))
+  (b_whole, b_part) = (b.floor_div(b_scale), b.floor_mod(b_scale))
+  prove a * b_scale - b * a_scale
+    == (a_whole - b_whole) * a_scale * b_scale + a_part * b_scale - b_part * a_scale
+  if a_whole != b_whole {
+    return if a_whole < b_whole { -1 } else { 1 }
+  }
+
+  (a_part * b_scale - b_part * a_scale).sign()
+}
+
+// Points are ordered from left to right, and then from bottom to top.
+pub fn Point.is_before(self, other: Point) -> Bool {
+  claim never panics
+  claim result
+    == if @x * other.scale == other.x * @scale {
+      @y * other.scale < other.y * @scale
+    } else {
+      @x * other.scale < other.x * @scale
+    }
+
+  by_x = compare_scaled(@x, @scale, other.x, other.scale)
+  by_x < 0 or (by_x == 0 and compare_scaled(@y, @scale, other.y, other.scale) < 0)
+}
+
+pub data Edge { start: Corner, end: Corner } where start < end
+
+fn Edge.run(self) -> Int { @end.x - @start.x }
+fn Edge.rise(self) -> Int { @end.y - @start.y }
+
+// Positive if the point is above the edge's line, negative if it's below, and zero if it's on it.
+pub fn Edge.side_of(self, point: Point) -> i128 {
+  claim never panics
+
+  (point.y - i128(@start.y) * point.scale) * @run()
+    - (point.x - i128(@start.x) * point.scale) * @rise()
+}
+
+// Positive if `other` is steeper than this edge, and zero if they're parallel. A vertical edge is
+// the steepest.
+pub fn Edge.turn_to(self, other: Edge) -> Int { @run() * other.rise() - @rise() * other.run() }
+
+// Returns the point where this edge meets one that's less steep, or none if there's no such point.
+pub fn Edge.rises_to_meet(self, upper: Edge) -> Point? {
+  claim never panics
+  claim if result is some(point) { @side_of(point) == 0 and upper.side_of(point) == 0 }
+
+  scale = upper.turn_to(self)
+  if scale <= 0 { return none }
+
+  // These say how far along each edge the lines cross, from 0 at its start to `scale` at its end.
+  (apart_x, apart_y) = (upper.start.x - @start.x, upper.start.y - @start.y)
+  along = upper.run() * apart_y - upper.rise() * apart_x
+  along_upper = @run() * apart_y - @rise() * apart_x
+  if not (0 <= along <= scale and 0 <= along_upper <= scale) { return none }
+
+  Point {
+    x: i128(@start.x) * scale + i128(along) * @run(),
+    y: i128(@start.y) * scale + i128(along) * @rise(),
+    scale,
+  }
+}
+
+// The line y = (rise * x + offset) / run, in its lowest terms, so that `==` compares lines.
+pub data Line { rise: Int, run: Int, offset: Int } where run > 0
+
+pub fn Edge.line(self) -> Line {
+  require @start.x < @end.x
+
+  common = @run().gcd(@rise())
+  (run, rise) = (@run() / common, @rise() / common)
+  Line { rise, run, offset: @start.y * run - @start.x * rise }
+}
+
+// Adds `sign` times the line's integral from 0 to x, which is x (rise x + 2 offset) / (2 run).
+fn Line.add_integral(self, edit area: Area, x: Coordinate, sign: Int) {
+  height = x.numerator * @rise + i128(2) * @offset * x.denominator
+  area.add_fraction(
+    Integer.from_i128(x.numerator * sign).mul(Integer.from_i128(height)),
+    Integer.from_i128(i128(x.denominator) * x.denominator).mul_int(2 * @run).magnitude,
+  )
+}
+
+// The ground between two lines and two vertical sides. It's a triangle if the lines meet at a side.
+pub data Trapezoid { left: Coordinate, right: Coordinate, bottom: Line, top: Line }
+
+// Each corner adds its own fraction, so those of trapezoids that lie side by side cancel out, and
+// the sum stays short.
+pub fn Trapezoid.add_to(self, edit area: Area) {
+  @top.add_integral(edit area, @right, 1)
+  @top.add_integral(edit area, @left, -1)
+  @bottom.add_integral(edit area, @right, -1)
+  @bottom.add_integral(edit area, @left, 1)
+}
