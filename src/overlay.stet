@@ -1,0 +1,115 @@
+// Lays all the outlines over the territory, and finds the history of each piece of it.
+import ./area { Area }
+import ./geometry { Ring, Trapezoid }
+import ./history { History, Year }
+import ./sweep { Winding }
+
+pub data Polygon { outer: Ring, holes: List<Ring> = [] }
+
+pub type Role = territory | garden | named_area(Text) | clearing(Year) | regrowth(Year)
+
+// An outline covers the ground that any of its polygons does.
+pub data Outline { role: Role, polygons: List<Polygon> }
+
+// All that's known about some ground in the territory.
+pub data Ground {
+  history: History = History {},
+  is_garden: Bool = false,
+  named_areas: List<Text> = [],
+}
+
+// All the trapezoids about which the same things are known. They needn't touch.
+pub data Patch { ground: Ground, area: Area }
+
+pub data Overlay {
+  patches: List<Patch>,
+  unused_outlines: List<Size>,  // The indexes of those that cover nothing in the territory.
+}
+
+// Where a ring came from: the indexes of its outline, and of its polygon's outer ring.
+type RingOwner { outline: Size, outer: Size }
+
+// Lists every ring, with each polygon's holes directly after its outer ring.
+fn rings_of(outlines: [Outline]) -> (List<Ring>, List<RingOwner>) {
+  var rings = List<Ring>(), owners = List<RingOwner>()
+  for index, outline in outlines {
+    for polygon in outline.polygons {
+      owners.grow_by(1 + polygon.holes.size, RingOwner { outline: index, outer: rings.size })
+      rings.push(polygon.outer)
+      rings.extend(polygon.holes)
+    }
+  }
+
+  (rings, owners)
+}
+
+// A polygon covers the ground if its outer ring is the only one of its rings to go around it.
+fn covering_outlines(windings: [Winding], owners: [RingOwner]) -> List<Size> {
+  var covering = List<Size>()
+  for at, winding in windings {
+    owner = owners[winding.ring]
+    is_in_hole = windings.get(at + 1) is some(next) and owners[next.ring].outer == owner.outer
+    if winding.ring == owner.outer and not is_in_hole { covering.push(owner.outline) }
+  }
+
+  covering
+}
+
+// The lists are sorted and have no repeats, so that ground with the same facts compares as equal.
+fn ground_under(outlines: [Outline], covering: [Size]) -> Ground {
+  var ground = Ground {}
+  for index in covering {
+    match outlines[index].role {
+      :territory => {}
+      :garden => ground.is_garden = true
+      :named_area(name) => ground.named_areas.push_unique(name)
+      :clearing(year) => ground.history.cleared.push_unique(year)
+      :regrowth(year) => ground.history.regrown.push_unique(year)
+    }
+  }
+
+  ground.named_areas.sort()
+  ground.history.cleared.sort()
+  ground.history.regrown.sort()
+  ground
+}
+
+// Visits each trapezoid in the territory, with the indexes of the outlines that cover it.
+fn slice_territory(outlines: [Outline], visit: fn(Trapezoid, [Size])) {
+  (rings, owners) = rings_of(outlines)
+  sweep.slice(rings, (trapezoid, windings) => {
+    covering = covering_outlines(windings, owners)
+    if covering.any(index => outlines[index].role is :territory) { visit(trapezoid, covering) }
+  })
+}
+
+// Measures the territory from its boundary alone.
+pub fn territory_area(outlines: [Outline]) -> Area {
+  var area = Area.zero()
+  boundary = outlines.filter(outline => outline.role is :territory)
+  slice_territory(boundary, (trapezoid, _) => trapezoid.add_to(edit area))
+  area
+}
+
+pub fn Overlay.new(outlines: [Outline]) -> Overlay {
+  var areas = Map<Ground, Area>(), total = Area.zero()
+  var is_used = List.filled(outlines.size, false)
+  slice_territory(outlines, (trapezoid, covering) => {
+    for index in covering { is_used[index] = true }
+    edit area = areas.get_or_insert(ground_under(outlines, covering), Area.zero())
+    trapezoid.add_to(edit area)
+  })
+
+  // The sweep isn't proved, so make sure that it neither lost ground nor made any up.
+  for _, area in areas { total.add(area) }
+  if total.exact() != territory_area(outlines).exact() {
+    panic("the patches don't add up to the territory")
+  }
+
+  var unused_outlines = List<Size>()
+  for index, used in is_used {
+    if not used { unused_outlines.push(index) }
+  }
+
+  Overlay { patches: areas.map((ground, area) => Patch { ground, area }), unused_outlines }
+}
