@@ -8,6 +8,13 @@ pub data Polygon { outer: Ring, holes: List<Ring> = [] }
 
 pub type Role = territory | garden | named_area(Text) | clearing(Year) | regrowth(Year)
 
+pub fn Role.year(self) -> Year? {
+  match self {
+    :clearing(year) | :regrowth(year) => year
+    :territory | :garden | :named_area(_) => none
+  }
+}
+
 // An outline covers the ground that any of its polygons does.
 pub data Outline { role: Role, polygons: List<Polygon> }
 

@@ -1,0 +1,115 @@
+import ./overlay { Overlay, Role }
+import ./shapes { box, outline }
+
+// The model follows each square meter of a small world through the years, one report at a time.
+type Near = Int where 0 <= it <= 5
+type Recent = Year where 2020 <= it <= 2024
+type Mark = garden | east | west | cleared(Recent) | regrown(Recent)
+data Rectangle { x1: Near, y1: Near, x2: Near, y2: Near }
+
+fn Rectangle.has(self, x: Int, y: Int) -> Bool {
+  min(@x1, @x2) <= x < max(@x1, @x2) and min(@y1, @y2) <= y < max(@y1, @y2)
+}
+
+fn Rectangle.drawn(self, role: Role) -> Outline { outline(role, box(@x1, @y1, @x2, @y2)) }
+
+fn Mark.role(self) -> Role {
+  match self {
+    :garden => :garden
+    :east => :named_area("East")
+    :west => :named_area("West")
+    :cleared(year) => :clearing(year)
+    :regrown(year) => :regrowth(year)
+  }
+}
+
+table next_category(before: Category, is_cleared: Bool, is_regrown: Bool) -> Category {
+  :never_cleared                | true  | _    => :first_clearing
+  :never_cleared                | false | _    => :never_cleared
+  :regrowth or :still_regrowing | true  | _    => :repeat_clearing
+  :regrowth or :still_regrowing | false | _    => :still_regrowing
+  _                             | false | true => :regrowth
+  _                             | _     | _    => :still_cleared
+}
+
+fn model_category(marks: [Mark], year: Recent) -> Category {
+  var category = Category.never_cleared
+  for now in 2020..=year {
+    category = next_category(category, marks.has(:cleared(now)), marks.has(:regrown(now)))
+  }
+
+  category
+}
+
+fn expect_account(account: Account, squares: [List<Mark>]) {
+  expect "{account.area.exact()}" == "{squares.size}"
+  for row in account.rows {
+    for at, category in Category.all {
+      expected = squares.count(marks => model_category(marks, row.year) == category)
+      expect "{row.areas[at].exact()}" == "{expected}"
+    }
+  }
+}
+
+fn expect_model(territory: Rectangle, marked: [(Mark, Rectangle)]) {
+  var squares = List<List<Mark>>()
+  for x in 0..5 {
+    for y in 0..5 {
+      if territory.has(x, y) {
+        squares.push(marked.filter(m => m.1.has(x, y)).map(m => m.0))
+      }
+    }
+  }
+
+  outlines = [territory.drawn(:territory)] + marked.map(((mark, shape)) => shape.drawn(mark.role()))
+  for section in sections(outlines, Overlay(outlines).patches) {
+    included = squares.filter(marks => match section.scope {
+      :whole_territory => true
+      :named_area(name) => marks.has(if name == "East" { :east } else { :west })
+      :outside_named_areas => not marks.has(:east) and not marks.has(:west)
+    })
+
+    expect "{section.area.exact()}" == "{included.size}"
+    expect_account(section.gardens, included.filter(marks => marks.has(:garden)))
+    expect_account(section.outside_gardens, included.filter(marks => not marks.has(:garden)))
+  }
+}
+
+test "the ledger agrees with a count of squares" (
+  territory: Rectangle,
+  marked: List<(Mark, Rectangle)>,
+) {
+  expect_model(territory, marked)
+}
+
+test "the ledger agrees with the model on every five-year history" {
+  square = Rectangle { x1: 0, y1: 0, x2: 1, y2: 1 }
+  for reports in 0..1024 {
+    var marked = List<(Mark, Rectangle)>()
+    for at in 0..5 {
+      if (reports >> at) % 2 == 1 { marked.push((:cleared(2020 + at), square)) }
+      if (reports >> (at + 5)) % 2 == 1 { marked.push((:regrown(2020 + at), square)) }
+    }
+
+    expect_model(square, marked)
+  }
+}
+
+test "there's a section for each name, and a row for each year from the first to the last" {
+  roles: List<Role> = [
+    :territory,
+    :regrowth(2023),
+    :named_area("West"),
+    :clearing(2020),
+    :named_area("East"),
+    :named_area("West"),
+  ]
+  outlines = roles.map(role => outline(role, box(0, 0, 1, 1)))
+  found = sections(outlines, Overlay(outlines).patches)
+  expect found.map(section => section.scope)
+    == [:whole_territory, :named_area("West"), :named_area("East"), :outside_named_areas]
+  for section in found {
+    expect section.gardens.rows.map(row => row.year) == [2020, 2021, 2022, 2023]
+    expect section.outside_gardens.rows.map(row => row.year) == [2020, 2021, 2022, 2023]
+  }
+}
