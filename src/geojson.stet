@@ -1,0 +1,87 @@
+// Reads a layer of outlines from GeoJSON whose coordinates are whole meters.
+import json { Node }
+import unicode
+import ./geometry { Corner, Meters, Ring, max_meters }
+import ./history { Year }
+import ./overlay { Outline, Polygon, Role }
+
+// What a file's features are.
+pub type Layer = territory | gardens | named_areas | clearing | regrowth
+
+// A GIS writes whole numbers as 5 or as 5.0, so both are accepted.
+fn read_meters(node: Node) -> Meters {
+  node.decimal(-max_meters, max_meters, places: 0) catch _ {
+    fail node.error("must be a whole number of meters, from -{max_meters} to {max_meters}")
+  }
+}
+
+// Anything after x and y, such as an altitude, is ignored.
+fn read_corner(node: Node) -> Corner {
+  Corner { x: read_meters(node.item(0)), y: read_meters(node.item(1)) }
+}
+
+fn read_ring(node: Node) -> Ring {
+  var corners = node.items().map(read_corner)
+  if corners.size < 4 { fail node.error("must have at least 4 positions") }
+  if corners.pop() != corners[0] { fail node.error("must end at its first position") }
+  corners
+}
+
+fn read_polygon(node: Node) -> Polygon {
+  var rings = node.items().map(read_ring)
+  if rings.is_empty() { fail node.error("must have an outer ring") }
+  outer = rings.remove(0)
+  Polygon { outer, holes: rings }
+}
+
+fn read_polygons(geometry: Node) -> List<Polygon> {
+  coordinates = geometry.at("coordinates")
+  match geometry.at("type").as_text() {
+    some("Polygon") => [read_polygon(coordinates)]
+    some("MultiPolygon") => coordinates.items().map(read_polygon)
+    else => fail geometry.error("must be a Polygon or a MultiPolygon")
+  }
+}
+
+// Some sources keep the year in a text column.
+fn read_year(node: Node) -> Year {
+  number: Int? = if node.as_text() is some(text) {
+    text.to_int()
+  } else {
+    node.decimal(Int.min_value(), Int.max_value(), places: 0) catch _ { none }
+  }
+
+  if number is some(whole) and Year.of(whole) is some(year) { return year }
+  fail node.error("must be a year of four digits")
+}
+
+fn read_name(node: Node) -> Text {
+  written = node.text()
+  name = unicode.trim(written)
+  if name.is_empty() { fail node.error("can't be blank") }
+  name
+}
+
+fn read_feature(feature: Node, layer: Layer) -> Outline {
+  properties = feature.at("properties")
+  role: Role = match layer {
+    :territory => :territory
+    :gardens => :garden
+    :named_areas => :named_area(read_name(properties.at("name")))
+    :clearing => :clearing(read_year(properties.at("year")))
+    :regrowth => :regrowth(read_year(properties.at("year")))
+  }
+
+  Outline { role, polygons: read_polygons(feature.at("geometry")) }
+}
+
+// Returns one outline for each feature, in order.
+pub fn read_layer(source: [u8], layer: Layer) -> List<Outline> {
+  document = json.parse(source)
+  root = document.root()
+  match root.at("type").as_text() {
+    some("FeatureCollection") => root.at("features").items().map(item => read_feature(item, layer))
+    some("Feature") => [read_feature(root, layer)]
+    else => fail root.at("type").error("must be FeatureCollection or Feature")
+  }
+}

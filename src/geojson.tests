@@ -1,0 +1,67 @@
+import ./shapes { outline, ring }
+
+const triangle = "[[0,0],[4,0],[0,4],[0,0]]"
+
+fn feature(properties: Str, coordinates: Str, shape: Str = "Polygon") -> Text {
+  `{"type":"Feature","properties":`
+    + properties
+    + `,"geometry":{"type":"`
+    + shape
+    + `","coordinates":`
+    + coordinates
+    + `}}`
+}
+
+fn refusal(source: Str, layer: Layer = :territory) -> Text {
+  _ = read_layer(source, layer) catch e { return "{e.path} {e.reason}" }
+  "accepted"
+}
+
+test "a year may be a number or text, and a position may have an altitude" {
+  year = each("2020", "2020.0", `"2020"`)
+  source =
+    feature(`{"source":"patrol","year":` + year + `}`, "[[[0,0],[4.0,0,81.5],[0,-4e0],[0,0]]]")
+  expect read_layer(source, :clearing)
+    == [outline(:clearing(2020), ring([(0, 0), (4, 0), (0, -4)]))]
+  expect read_layer(source, :regrowth)[0].role == :regrowth(2020)
+  expect read_layer(source, :gardens)[0].role == :garden
+}
+
+test "a collection may hold polygons with holes and several parts" {
+  parts = feature(`{"name":" Igarapé "}`, "[[{triangle},{triangle}],[{triangle}]]", "MultiPolygon")
+  outlines = read_layer(`{"type":"FeatureCollection","features":[` + parts + `]}`, :named_areas)
+  expect outlines.map(found => found.role) == [:named_area("Igarapé")]
+  expect outlines[0].polygons.map(polygon => polygon.holes.size) == [1, 0]
+}
+
+test "degrees and other bad coordinates are refused, and never rounded" {
+  x = each("-52.3", "100000001", "-100000001", "1e400", "null", `"4"`)
+  expect refusal(feature("null", "[[[0,0],[{x},0],[0,4],[0,0]]]"))
+    == "geometry.coordinates[0][1][0] must be a whole number of meters, from -100000000 to 100000000"
+}
+
+test "a shape that isn't a closed polygon is refused" {
+  expect refusal(feature("null", "[[[0,0],[4,0],[4,4],[0,4]]]"))
+    == "geometry.coordinates[0] must end at its first position"
+  expect refusal(feature("null", "[[]]"))
+    == "geometry.coordinates[0] must have at least 4 positions"
+  expect refusal(feature("null", "[]")) == "geometry.coordinates must have an outer ring"
+  expect refusal(feature("null", "[0,0]", "Point"))
+    == "geometry must be a Polygon or a MultiPolygon"
+  expect refusal("[]") == "type must be FeatureCollection or Feature"
+}
+
+test "a report needs a year, and a named area a name" {
+  properties = each("null", `{"year":21}`, `{"year":2020.5}`, `{"year":"2020-08-01"}`)
+  expect refusal(feature(properties, "[{triangle}]"), :clearing)
+    == "properties.year must be a year of four digits"
+  expect refusal(feature(`{"name":" "}`, "[{triangle}]"), :named_areas)
+    == "properties.name can't be blank"
+}
+
+test "damaged input is read or refused, and never panics" (position: u8, byte: u8?, layer: Layer) {
+  var source = feature(`{"name":"A","year":2020}`, "[{triangle}]").into_bytes()
+  at = Int(position) % source.size
+  if byte is some(changed) { source[at] = changed } else { source.truncate(at) }
+  _ = read_layer(source, layer) catch _ { return }
+}
