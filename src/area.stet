@@ -103,3 +103,6 @@ pub fn Area.rounded(self) -> Int {
 
   nearest.to_int() else panic("an area on the grid fits in an Int")
 }
+
+// Rounding is much quicker than the exact sum, and nearly always settles it.
+pub fn Area.is_zero(self) -> Bool { @rounded() == 0 and @exact().numerator.is_zero() }

@@ -57,6 +57,8 @@ test "a report needs a year, and a named area a name" {
     == "properties.year must be a year of four digits"
   expect refusal(feature(`{"name":" "}`, "[{triangle}]"), :named_areas)
     == "properties.name can't be blank"
+  expect refusal(feature(`{"name":"a\u001b[2Jb"}`, "[{triangle}]"), :named_areas)
+    == "properties.name can't have control characters"
 }
 
 test "damaged input is read or refused, and never panics" (position: u8, byte: u8?, layer: Layer) {

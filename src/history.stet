@@ -2,8 +2,8 @@
 
 pub type Year = Int where 1000 <= it <= 9999
 
-// In any year, a patch is in exactly one category. Those that are changes happened in that year,
-// and the others carry on from earlier years.
+// In any year, a patch is in exactly one category. The changes, which come first, happened in that
+// year, and the others carry on from earlier years.
 pub table Category | title: Str        | is_change: Bool {
   first_clearing   | "First clearing"  | true
   repeat_clearing  | "Repeat clearing" | true
