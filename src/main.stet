@@ -15,6 +15,8 @@ data Options {
   regrowth: List<cli.File>,   // regrowth outlines, each with a "year"
   gardens: List<cli.File>,    // the community's own gardens
   areas: List<cli.File>,      // named areas, each with a "name"
+  exact: Bool,                // print exact square meters, in place of rounded hectares
+  csv: Bool,                  // print CSV, for a spreadsheet
 } where territory.size > 0, "--territory is required"
 
 Options is cli.Cli {
@@ -58,7 +60,14 @@ fn read_input(options: Options) -> Input {
 fn run(options: Options) {
   input = read_input(options)
   sections = ledger.sections(input.outlines, Overlay(input.outlines).patches)
-  io.with_stdout(print => print(report.tables(sections))) catch e {
+  unit: report.Unit = if options.exact { :exact_square_meters } else { :rounded_hectares }
+  output = if options.csv {
+    report.spreadsheet(sections, unit)
+  } else {
+    report.tables(sections, unit)
+  }
+
+  io.with_stdout(print => print(output)) catch e {
     fail Failure.write_failed("the output is incomplete: {e.text()}")
   }
 }

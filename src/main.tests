@@ -36,6 +36,29 @@ test "a territory with no reports has no years" with scenarios {
   })
 }
 
+test "--exact prints fractions of a square meter" with scenarios {
+  with_tool(() => {
+    lines =
+      run_command("{every_layer} --exact").stdout.lines().map(line => line.words().list().join(" "))
+    expect lines[2] == "Outside gardens: 1960000 m2"
+    expect lines[7] == "2023 10833 1/3 19166 2/3 0 100000 20833 1/3 1809166 2/3"
+  })
+}
+
+test "--csv prints a row for each section, account and year" with scenarios {
+  with_tool(() => {
+    output = run_command("{every_layer} --csv").stdout
+    expect output.starts_with("\u{feff}")
+    lines = output.lines()
+    expect lines.size == 1 + 3 * 2 * 4
+    expect lines[0]
+      == "scope,name,account,year,first_clearing_ha,repeat_clearing_ha,"
+        + "regrowth_ha,still_cleared_ha,still_regrowing_ha,never_cleared_ha,total_ha"
+    expect lines[14]
+      == "named_area,Upper River,gardens,2021,2.0000,0.0000,0.0000,0.0000,0.0000,2.0000,4.0000"
+  })
+}
+
 fn failure(exit_code: u8, message: Str) -> CommandResult {
   CommandResult { exit_code, stderr: "forest-ledger: {message}\n" }
 }

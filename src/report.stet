@@ -1,4 +1,5 @@
 // Writes the ledger out.
+import csv
 import unicode { Align }
 import ./area { Area }
 import ./history { Category }
@@ -6,7 +7,20 @@ import ./ledger { Account, Scope, Section }
 
 type Hectares = Decimal(4)  // The last place is one square meter.
 
-fn figure(area: Area) -> Text { Hectares.units(area.rounded()).text() }
+pub table Unit        | symbol: Str {
+  rounded_hectares    | "ha"
+  exact_square_meters | "m2"
+}
+
+fn Unit.figure(self, area: Area) -> Text {
+  match self {
+    :rounded_hectares => Hectares.units(area.rounded()).text()
+    :exact_square_meters => area.exact().text()
+  }
+}
+
+fn Unit.figures(self, areas: [Area]) -> List<Text> { areas.map(area => @figure(area)) }
+fn Unit.quantity(self, area: Area) -> Text { "{@figure(area)} {@symbol}" }
 
 fn title(scope: Scope) -> Text {
   match scope {
@@ -25,26 +39,55 @@ fn totals(account: Account) -> List<Area> {
   })
 }
 
-fn account_table(heading: Str, account: Account) -> Text {
+fn account_table(heading: Str, account: Account, unit: Unit) -> Text {
   if account.area.is_zero() { return "{heading}: none\n" }
-  caption = "{heading}: {figure(account.area)} ha\n"
+  caption = "{heading}: {unit.quantity(account.area)}\n"
   if account.rows.is_empty() { return caption + "No clearing or regrowth was reported.\n" }
 
   var lines: List<List<Text>> = [labeled("Year", Category.all.map(category => "{category.title}"))]
-  for row in account.rows { lines.push(labeled("{row.year}", row.areas.map(figure))) }
-  lines.push(labeled("Total", totals(account).map(figure)))
+  for row in account.rows { lines.push(labeled("{row.year}", unit.figures(row.areas))) }
+  lines.push(labeled("Total", unit.figures(totals(account))))
   caption + unicode.format_table(lines, [Align.left] + Category.all.map(_ => Align.right))
 }
 
 fn labeled(label: Text, cells: [Text]) -> List<Text> { [label] + cells }
 
-pub fn tables(sections: [Section]) -> Text {
+pub fn tables(sections: [Section], unit: Unit) -> Text {
   var blocks = List<Text>()
   for section in sections {
-    blocks.push("== {title(section.scope)} ({figure(section.area)} ha) ==\n")
-    blocks.push(account_table("Outside gardens", section.outside_gardens))
-    blocks.push(account_table("Community gardens", section.gardens))
+    blocks.push("== {title(section.scope)} ({unit.quantity(section.area)}) ==\n")
+    blocks.push(account_table("Outside gardens", section.outside_gardens, unit))
+    blocks.push(account_table("Community gardens", section.gardens, unit))
   }
 
   blocks.join("\n")
+}
+
+fn write_account(edit writer: csv.Writer, scope: Scope, label: Text, account: Account, unit: Unit) {
+  name: Text = if scope is :named_area(given) { given } else { "" }
+  total = unit.figure(account.area)
+  for row in account.rows {
+    labels: List<Text> = [scope_kind(scope), name, label, "{row.year}"]
+    writer.write_row(labels + unit.figures(row.areas) + [total])
+  }
+}
+
+table scope_kind(scope: Scope) -> Str {
+  :whole_territory     => "territory"
+  :named_area(_)       => "named_area"
+  :outside_named_areas => "outside_named_areas"
+}
+
+// Writes CSV, with a row for each section, account and year.
+pub fn spreadsheet(sections: [Section], unit: Unit) -> Text {
+  var writer = csv.Writer.for_people(',', [:general, :words], line_ending: :lf)
+  var header: List<Text> = ["scope", "name", "account", "year"]
+  for category in Category.all { header.push("{category.name}_{unit.symbol}") }
+  writer.write_row(header + ["total_{unit.symbol}"])
+  for section in sections {
+    write_account(edit writer, section.scope, "outside_gardens", section.outside_gardens, unit)
+    write_account(edit writer, section.scope, "gardens", section.gardens, unit)
+  }
+
+  "\u{feff}{writer.take_text()}"  // Without this mark, Excel garbles the accents in names.
 }

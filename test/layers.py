@@ -1,0 +1,36 @@
+"""Runs the built program on generated outlines, for the scripts beside this file."""
+import csv
+import json
+import os
+import subprocess
+from fractions import Fraction
+
+CATEGORIES = [
+    "first_clearing", "repeat_clearing", "regrowth",
+    "still_cleared", "still_regrowing", "never_cleared",
+]
+
+
+def run(layers, *options):
+    """Returns the CSV rows printed for `layers`, which maps an option to [(properties, rings)]."""
+    command = [os.environ["PROGRAM"], *options]
+    for layer, outlines in layers.items():
+        features = [
+            {
+                "type": "Feature",
+                "properties": properties,
+                "geometry": {"type": "Polygon", "coordinates": [ring + ring[:1] for ring in rings]},
+            }
+            for properties, rings in outlines
+        ]
+        with open(f"{layer}.geojson", "w") as file:
+            file.write(json.dumps({"type": "FeatureCollection", "features": features}))
+        command += [f"--{layer}", f"{layer}.geojson"]
+    output = subprocess.run(command, capture_output=True, encoding="utf-8-sig")
+    assert output.returncode == 0, output.stderr
+    return list(csv.DictReader(output.stdout.splitlines()))
+
+
+def mixed_number(text):
+    """Reads an area such as "12 1/3"."""
+    return sum(map(Fraction, text.split()))

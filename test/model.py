@@ -1,0 +1,120 @@
+#!/usr/bin/env python3
+"""Compares the exact ledger with a slow model's, on random slanted outlines with holes.
+
+The model shares neither the program's arithmetic nor its sweep. It cuts the whole map at every
+corner and crossing, and tests the middle of each piece against every outline.
+"""
+import random
+from collections import Counter
+from fractions import Fraction
+from itertools import combinations
+
+from layers import CATEGORIES, mixed_number, run
+
+YEARS = range(2020, 2025)
+
+
+def sides(ring):
+    return zip(ring, ring[1:] + ring[:1])
+
+
+def height(edge, x):
+    (x1, y1), (x2, y2) = edge
+    return y1 + Fraction(y2 - y1, x2 - x1) * (x - x1)
+
+
+def pieces(rings):
+    """Yields the middle and the area of each piece."""
+    edges = [sorted((a, b)) for ring in rings for a, b in sides(ring) if a[0] != b[0]]
+    cuts = {Fraction(x) for ring in rings for x, _ in ring}
+    for a, b in combinations(edges, 2):
+        left, right = max(a[0][0], b[0][0]), min(a[1][0], b[1][0])
+        before, after = (height(a, x) - height(b, x) for x in (left, right))
+        if left < right and before * after < 0:
+            cuts.add(left + (right - left) * before / (before - after))
+    cuts = sorted(cuts)
+    for left, right in zip(cuts, cuts[1:]):
+        x = (left + right) / 2
+        heights = sorted({height(edge, x) for edge in edges if edge[0][0] < x < edge[1][0]})
+        for bottom, top in zip(heights, heights[1:]):
+            yield x, (bottom + top) / 2, (right - left) * (top - bottom)
+
+
+def goes_around(ring, x, y):
+    scale = x.denominator * y.denominator
+    x, y = x.numerator * y.denominator, y.numerator * x.denominator
+    turns = 0
+    for (x1, y1), (x2, y2) in sides(ring):
+        side = (x2 - x1) * (y - y1 * scale) - (y2 - y1) * (x - x1 * scale)
+        turns += x1 * scale < x < x2 * scale and side > 0
+        turns -= x2 * scale < x < x1 * scale and side < 0
+    return turns != 0
+
+
+def covering(outlines, x, y):
+    return [
+        properties
+        for properties, (outer, *holes) in outlines
+        if goes_around(outer, x, y) and not any(goes_around(hole, x, y) for hole in holes)
+    ]
+
+
+def history(years, clearing, regrowth):
+    state = "never_cleared"
+    for year in years:
+        category = state
+        if {"year": year} in clearing:
+            changes = {"never_cleared": "first_clearing", "still_regrowing": "repeat_clearing"}
+            category, state = changes.get(state, state), "still_cleared"
+        elif {"year": year} in regrowth and state == "still_cleared":
+            category, state = "regrowth", "still_regrowing"
+        yield str(year), category
+
+
+def model(layers):
+    ledger = Counter()
+    reported = [properties["year"] for properties, _ in layers["clearing"] + layers["regrowth"]]
+    years = range(min(reported), max(reported) + 1)
+    rings = [ring for outlines in layers.values() for _, rings in outlines for ring in rings]
+    for x, y, area in pieces(rings):
+        if not covering(layers["territory"], x, y):
+            continue
+        here = {layer: covering(outlines, x, y) for layer, outlines in layers.items()}
+        named = {("named_area", properties["name"]) for properties in here["areas"]}
+        account = "gardens" if here["gardens"] else "outside_gardens"
+        for scope, name in {("territory", "")} | (named or {("outside_named_areas", "")}):
+            for year, category in history(years, here["clearing"], here["regrowth"]):
+                ledger[scope, name, account, year, category] += area
+    return ledger
+
+
+def random_layers(rng, reach):
+    def ring():
+        return [[rng.randint(-reach, reach) for _ in "xy"] for _ in range(rng.randint(3, 4))]
+
+    def polygon():
+        return [ring() for _ in range(rng.choice([1, 1, 1, 2]))]
+
+    triangle = [[-reach, -reach], [reach, 1 - reach], [0, reach]]
+    return {
+        "territory": [({}, [triangle]), ({}, polygon())],
+        "clearing": [({"year": rng.choice(YEARS)}, polygon()) for _ in range(5)],
+        "regrowth": [({"year": rng.choice(YEARS)}, polygon()) for _ in range(3)],
+        "gardens": [({}, polygon())],
+        "areas": [({"name": rng.choice("AB")}, polygon()) for _ in range(2)],
+    }
+
+
+seen = set()
+for seed, reach in enumerate([2, 3, 5, 1000, 100_000_000] * 4):
+    layers = random_layers(random.Random(seed), reach)
+    printed = Counter()
+    for row in run(layers, "--csv", "--exact"):
+        for category in CATEGORIES:
+            cell = row["scope"], row["name"], row["account"], row["year"], category
+            printed[cell] += mixed_number(row[f"{category}_m2"])
+    expected = model(layers)
+    for cell in printed.keys() | expected.keys():
+        assert printed[cell] == expected[cell], (seed, cell, printed[cell], expected[cell])
+    seen |= {cell[-1] for cell in expected}
+assert seen == set(CATEGORIES), seen
