@@ -149,3 +149,17 @@ pub fn sections(outlines: [Outline], patches: [Patch]) -> List<Section> {
   years = years_of(outlines)
   scopes_of(outlines).map(scope => Section(patches, scope, years))
 }
+
+// Ground that was reported as regrown in a year, but can't be counted as regrowth.
+pub data SetAside { year: Year, also_cleared: Area, never_cleared: Area }
+
+pub fn set_aside_regrowth(outlines: [Outline], patches: [Patch]) -> List<SetAside> {
+  years_of(outlines).map(year => {
+    regrown = patches.filter(patch => patch.ground.history.regrown.has(year))
+    SetAside {
+      year,
+      also_cleared: area_where(regrown, ground => ground.history.cleared.has(year)),
+      never_cleared: area_in(regrown, year, :never_cleared),
+    }
+  })
+}

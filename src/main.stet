@@ -30,16 +30,21 @@ Options is cli.Cli {
 // The ways that a run can fail. Each one holds the message for the user.
 type Failure = invalid_input(Text) | read_failed(Text) | write_failed(Text)
 
-type Input { outlines: List<Outline> = [] }
+// A file, whose outlines are those from `start` up to `end` in the input.
+type Source { name: Text, start: Size, end: Size }
+
+type Input { outlines: List<Outline> = [], sources: List<Source> = [] }
 
 fn Input.read_layer(edit self, files: [cli.File], layer: Layer) {
   for file in files {
-    source = io.read(file.path()) catch e { fail Failure.read_failed("{e}") }
-    outlines = geojson.read_layer(source, layer) catch e {
+    contents = io.read(file.path()) catch e { fail Failure.read_failed("{e}") }
+    outlines = geojson.read_layer(contents, layer) catch e {
       fail Failure.invalid_input("{file.text()}: {e}")
     }
 
+    start = @outlines.size
     @outlines.append(outlines)
+    @sources.push(Source { name: file.text(), start, end: @outlines.size })
   }
 }
 
@@ -57,10 +62,30 @@ fn read_input(options: Options) -> Input {
   input
 }
 
+fn warn(message: Str) {
+  Log.line("forest-ledger: warning: {system.unquoted_line(message)}")
+}
+
+// A file on the wrong map grid would otherwise pass for a year with no clearing.
+fn warn_of_unused(source: Source, unused_outlines: [Size]) {
+  unused = unused_outlines.filter(index => source.start <= index < source.end)
+  first = unused.first() else return
+  warn(
+    "{source.name}: no ground in the territory is covered by {unused.size} of its "
+      + "{source.end - source.start} outlines, starting with features[{first - source.start}]"
+  )
+}
+
 fn run(options: Options) {
   input = read_input(options)
-  sections = ledger.sections(input.outlines, Overlay(input.outlines).patches)
+  Overlay { patches, unused_outlines } = Overlay(input.outlines)
   unit: report.Unit = if options.exact { :exact_square_meters } else { :rounded_hectares }
+  for source in input.sources { warn_of_unused(source, unused_outlines) }
+  for set_aside in ledger.set_aside_regrowth(input.outlines, patches) {
+    for message in report.warnings(set_aside, unit) { warn(message) }
+  }
+
+  sections = ledger.sections(input.outlines, patches)
   output = if options.csv {
     report.spreadsheet(sections, unit)
   } else {

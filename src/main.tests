@@ -59,6 +59,26 @@ test "--csv prints a row for each section, account and year" with scenarios {
   })
 }
 
+test "outlines that miss the territory get a warning" with scenarios {
+  with_tool(() => {
+    outcome = run_command("--territory g --clearing c")
+    expect outcome.exit_code == 0
+    expect outcome.stderr
+      == "forest-ledger: warning: c: no ground in the territory is covered by "
+        + "3 of its 4 outlines, starting with features[0]\n"
+  })
+}
+
+test "regrowth that's set aside gets a warning" with scenarios {
+  with_tool(() => {
+    start = "forest-ledger: warning: 2022: 4.0000 ha of regrowth isn't counted, since it"
+    expect run_command("--territory t --regrowth r").stderr
+      == "{start} has no earlier clearing on record\n"
+    expect run_command("--territory t --clearing c --clearing r --regrowth r").stderr
+      == "{start} is also reported as cleared that year\n"
+  })
+}
+
 fn failure(exit_code: u8, message: Str) -> CommandResult {
   CommandResult { exit_code, stderr: "forest-ledger: {message}\n" }
 }

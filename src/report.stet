@@ -3,7 +3,7 @@ import csv
 import unicode { Align }
 import ./area { Area }
 import ./history { Category }
-import ./ledger { Account, Scope, Section }
+import ./ledger { Account, Scope, Section, SetAside }
 
 type Hectares = Decimal(4)  // The last place is one square meter.
 
@@ -90,4 +90,14 @@ pub fn spreadsheet(sections: [Section], unit: Unit) -> Text {
   }
 
   "\u{feff}{writer.take_text()}"  // Without this mark, Excel garbles the accents in names.
+}
+
+pub fn warnings(set_aside: SetAside, unit: Unit) -> List<Text> {
+  reasons = [
+    (set_aside.also_cleared, "is also reported as cleared that year"),
+    (set_aside.never_cleared, "has no earlier clearing on record"),
+  ]
+  reasons.filter(((area, _)) => not area.is_zero()).map(((area, reason)) => {
+    "{set_aside.year}: {unit.quantity(area)} of regrowth isn't counted, since it {reason}"
+  })
 }
