@@ -59,6 +59,7 @@ fn read_input(options: Options) -> Input {
   input.read_layer(options.regrowth, :regrowth)
   input.read_layer(options.gardens, :gardens)
   input.read_layer(options.areas, :named_areas)
+  overlay.unify_names(edit input.outlines)
   input
 }
 

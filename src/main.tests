@@ -79,6 +79,15 @@ test "regrowth that's set aside gets a warning" with scenarios {
   })
 }
 
+test "two spellings of a name are one area" with scenarios {
+  with_tool(() => {
+    write_file("a", areas.replace("Upper River", "Igarapé"))
+    write_file("b", areas.replace("Upper River", "IGARAPE\u{301}").replace("[0, ", "[1500, "))
+    lines = run_command("--territory t --areas a --areas b").stdout.lines().map(line => "{line}")
+    expect lines.filter(line => line.contains("Area:")) == ["== Area: Igarapé (150.0000 ha) =="]
+  })
+}
+
 fn failure(exit_code: u8, message: Str) -> CommandResult {
   CommandResult { exit_code, stderr: "forest-ledger: {message}\n" }
 }

@@ -1,4 +1,5 @@
 // Lays all the outlines over the territory, and finds the history of each piece of it.
+import unicode
 import ./area { Area }
 import ./geometry { Ring, Trapezoid }
 import ./history { History, Year }
@@ -17,6 +18,16 @@ pub fn Role.year(self) -> Year? {
 
 // An outline covers the ground that any of its polygons does.
 pub data Outline { role: Role, polygons: List<Polygon> }
+
+// Gives names that differ only in case, or in how an accent was typed, the first one's spelling.
+pub fn unify_names(edit outlines: [Outline]) {
+  var spellings = Map<Text, Text>()
+  for edit outline in outlines {
+    if edit outline.role is :named_area(name) {
+      name = spellings.get_or_insert(unicode.name_key(name), name)
+    }
+  }
+}
 
 // All that's known about some ground in the territory.
 pub data Ground {
