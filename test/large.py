@@ -1,0 +1,57 @@
+#!/usr/bin/env python3
+"""Runs a large territory with 20 years of reports, and checks that every year adds up."""
+import math
+import random
+import sys
+from collections import Counter
+from fractions import Fraction
+
+from layers import CATEGORIES, run
+
+CLEARINGS = int(sys.argv[1]) if len(sys.argv) > 1 else 5000
+EAST, NORTH = 500_000, 9_300_000
+rng = random.Random(1)
+
+
+def blob(x, y, radius, corners):
+    ring = []
+    for at in range(corners):
+        angle = 2 * math.pi * at / corners
+        reach = radius * (1 + rng.uniform(-4, 4) / corners)
+        ring.append([round(x + reach * math.cos(angle)), round(y + reach * math.sin(angle))])
+    return ring
+
+
+def anywhere():
+    return EAST + rng.uniform(-45_000, 45_000), NORTH + rng.uniform(-45_000, 45_000)
+
+
+def report(fronts):
+    x, y = rng.choice(fronts)
+    ring = blob(rng.gauss(x, 600), rng.gauss(y, 600), rng.uniform(50, 400), 50)
+    return {"year": rng.randrange(2005, 2025)}, [ring]
+
+
+boundary = blob(EAST, NORTH, 50_000, 20_000)
+fronts = [anywhere() for _ in range(CLEARINGS // 50)]
+layers = {
+    "territory": [({}, [boundary])],
+    "clearing": [report(fronts) for _ in range(CLEARINGS)],
+    "regrowth": [report(fronts) for _ in range(CLEARINGS // 4)],
+    "gardens": [report(fronts) for _ in range(CLEARINGS // 20)],
+    "areas": [({"name": f"Area {at}"}, [blob(*anywhere(), 12_000, 500)]) for at in range(20)],
+}
+
+rows = run(layers, "--csv")
+assert len(rows) == 22 * 2 * 20, len(rows)
+
+totals = Counter()
+for row in rows:
+    if row["scope"] == "territory":
+        totals[row["year"]] += sum(Fraction(row[f"{name}_ha"]) for name in CATEGORIES) * 10_000
+
+# Each of a year's twelve figures is rounded by at most half a square meter.
+sides = zip(boundary, boundary[1:] + boundary[:1])
+territory = Fraction(sum(x1 * y2 - x2 * y1 for (x1, y1), (x2, y2) in sides), 2)
+for year, total in totals.items():
+    assert abs(total - territory) <= 6, (year, total, territory)
