@@ -1,6 +1,6 @@
 // Exact points, edges and trapezoids. x grows to the right, which is east, and y grows upward.
 import big { Integer }
-import ./area { Area }
+import ./area { Area, Fraction }
 
 // This is well beyond any map grid of the Earth, and keeps every product here within an i128.
 pub const max_meters = 100_000_000
@@ -22,6 +22,10 @@ pub data Point { x: Scaled, y: Scaled, scale: Scale }
 
 // A coordinate in its lowest terms, so that `==` compares values.
 pub data Coordinate { numerator: i128, denominator: Int }
+
+pub fn Coordinate.fraction(self) -> Fraction {
+  Fraction(Integer.from_i128(@numerator), Integer.from_int(@denominator))
+}
 
 pub fn Corner.point(self) -> Point { Point { x: @x, y: @y, scale: 1 } }
 
@@ -111,6 +115,13 @@ pub fn Edge.line(self) -> Line {
   common = @run().gcd(@rise())
   (run, rise) = (@run() / common, @rise() / common)
   Line { rise, run, offset: @start.y * run - @start.x * rise }
+}
+
+pub fn Line.height_at(self, x: Coordinate) -> Fraction {
+  Fraction(
+    Integer.from_i128(x.numerator * @rise + i128(@offset) * x.denominator),
+    Integer.from_i128(i128(@run) * x.denominator),
+  )
 }
 
 // Adds `sign` times the line's integral from 0 to x, which is x (rise x + 2 offset) / (2 run).

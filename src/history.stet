@@ -39,6 +39,13 @@ pub fn History.category(self, year: Year) -> Category {
   if @regrown.has(year) and not is_cleared { :regrowth } else { :still_cleared }
 }
 
+// Lists the clearings and regrowths that count, from the earliest.
+pub fn History.changes(self) -> List<(Year, Category)> {
+  var years = (@cleared + @regrown).sorted()
+  years.dedup()
+  years.map(year => (year, @category(year))).filter(((_, category)) => category.is_change)
+}
+
 // Only which years have a report matters, and not how many reports there are, or their order.
 pub proof fn repeated_reports_change_nothing(a: History, b: History, year: Year) {
   require every reported: Year { a.cleared.has(reported) == b.cleared.has(reported) }

@@ -16,6 +16,7 @@ test "ground is cleared, regrows and is cleared again" {
     :repeat_clearing,
     :still_cleared,
   ]
+  expect history.changes() == [(2020, :first_clearing), (2023, :regrowth), (2025, :repeat_clearing)]
 }
 
 test "regrowth in the year of a clearing is set aside" {

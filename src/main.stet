@@ -17,6 +17,7 @@ data Options {
   areas: List<cli.File>,      // named areas, each with a "name"
   exact: Bool,                // print exact square meters, in place of rounded hectares
   csv: Bool,                  // print CSV, for a spreadsheet
+  trapezoids: Bool,           // print each trapezoid and its history as CSV, and no ledger
 } where territory.size > 0, "--territory is required"
 
 Options is cli.Cli {
@@ -86,14 +87,13 @@ fn run(options: Options) {
     for message in report.warnings(set_aside, unit) { warn(message) }
   }
 
-  sections = ledger.sections(input.outlines, patches)
-  output = if options.csv {
-    report.spreadsheet(sections, unit)
-  } else {
-    report.tables(sections, unit)
-  }
-
-  io.with_stdout(print => print(output)) catch e {
+  io.with_stdout(print => {
+    if options.trapezoids { return report.print_trapezoids(input.outlines, print) }
+    sections = ledger.sections(input.outlines, patches)
+    print(
+      if options.csv { report.spreadsheet(sections, unit) } else { report.tables(sections, unit) }
+    )
+  }) catch e {
     fail Failure.write_failed("the output is incomplete: {e.text()}")
   }
 }

@@ -88,6 +88,17 @@ test "two spellings of a name are one area" with scenarios {
   })
 }
 
+test "--trapezoids prints each one's corners and history" with scenarios {
+  with_tool(() => {
+    expect run_command("{every_layer} --trapezoids").stdout
+      .lines()
+      .has(
+        "800,850,500,500,566 2/3,600,outside_gardens,Upper River,"
+          + `"2020 first_clearing; 2022 regrowth; 2023 repeat_clearing"`
+      )
+  })
+}
+
 fn failure(exit_code: u8, message: Str) -> CommandResult {
   CommandResult { exit_code, stderr: "forest-ledger: {message}\n" }
 }

@@ -93,11 +93,17 @@ fn ground_under(outlines: [Outline], covering: [Size]) -> Ground {
 }
 
 // Visits each trapezoid in the territory, with the indexes of the outlines that cover it.
-fn slice_territory(outlines: [Outline], visit: fn(Trapezoid, [Size])) {
+fn slice_territory<E>(outlines: [Outline], visit: fn(Trapezoid, [Size]) fails E) {
   (rings, owners) = rings_of(outlines)
   sweep.slice(rings, (trapezoid, windings) => {
     covering = covering_outlines(windings, owners)
     if covering.any(index => outlines[index].role is :territory) { visit(trapezoid, covering) }
+  })
+}
+
+pub fn each_trapezoid<E>(outlines: [Outline], visit: fn(Trapezoid, Ground) fails E) {
+  slice_territory(outlines, (trapezoid, covering) => {
+    visit(trapezoid, ground_under(outlines, covering))
   })
 }
 

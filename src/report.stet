@@ -4,6 +4,9 @@ import unicode { Align }
 import ./area { Area }
 import ./history { Category }
 import ./ledger { Account, Scope, Section, SetAside }
+import ./overlay { Outline }
+
+const byte_order_mark = "\u{feff}"  // Without it, Excel garbles the accents in a CSV file's names.
 
 type Hectares = Decimal(4)  // The last place is one square meter.
 
@@ -89,7 +92,28 @@ pub fn spreadsheet(sections: [Section], unit: Unit) -> Text {
     write_account(edit writer, section.scope, "gardens", section.gardens, unit)
   }
 
-  "\u{feff}{writer.take_text()}"  // Without this mark, Excel garbles the accents in names.
+  "{byte_order_mark}{writer.take_text()}"
+}
+
+// Writes CSV, with a row for each trapezoid. There may be millions, so they're printed one by one.
+pub fn print_trapezoids<E>(outlines: [Outline], print: fn([u8]) fails E) {
+  print(byte_order_mark)
+  print("west,east,southwest,southeast,northwest,northeast,account,named_areas,history\n")
+  var writer = csv.Writer.for_people(',', line_ending: :lf)
+  overlay.each_trapezoid(outlines, (trapezoid, ground) => {
+    sides = [trapezoid.left, trapezoid.right]
+    for side in sides { writer.write_cell(side.fraction().text()) }
+    for line in [trapezoid.bottom, trapezoid.top] {
+      for side in sides { writer.write_cell(line.height_at(side).text()) }
+    }
+
+    changes = ground.history.changes().map(((year, category)) => "{year} {category.name}")
+    writer.write_cell(if ground.is_garden { "gardens" } else { "outside_gardens" })
+    writer.write_cell(ground.named_areas.join("; "))
+    writer.write_cell(changes.join("; "))
+    writer.end_row()
+    print(writer.take_text())
+  })
 }
 
 pub fn warnings(set_aside: SetAside, unit: Unit) -> List<Text> {

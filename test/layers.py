@@ -32,5 +32,6 @@ def run(layers, *options):
 
 
 def mixed_number(text):
-    """Reads an area such as "12 1/3"."""
-    return sum(map(Fraction, text.split()))
+    """Reads "12 1/3", or "'-12 1/3", whose apostrophe stops a spreadsheet from running it."""
+    size = sum(map(Fraction, text.lstrip("'-").split()))
+    return -size if "-" in text else size

@@ -105,6 +105,20 @@ def random_layers(rng, reach):
     }
 
 
+def check_trapezoids(layers):
+    """Checks each listed trapezoid against the model at its middle. Returns their area."""
+    total = 0
+    for row in run(layers, "--trapezoids"):
+        west, east, *heights = map(mixed_number, list(row.values())[:6])
+        x, y = (west + east) / 2, sum(heights) / 4
+        area = (east - west) * (sum(heights[2:]) - sum(heights[:2])) / 2
+        reports = (covering(layers[layer], x, y) for layer in ("clearing", "regrowth"))
+        changes = [" ".join(step) for step in history(YEARS, *reports) if step[1] in CATEGORIES[:3]]
+        assert area > 0 and row["history"] == "; ".join(changes), row
+        total += area
+    return total
+
+
 seen = set()
 for seed, reach in enumerate([2, 3, 5, 1000, 100_000_000] * 4):
     layers = random_layers(random.Random(seed), reach)
@@ -116,5 +130,8 @@ for seed, reach in enumerate([2, 3, 5, 1000, 100_000_000] * 4):
     expected = model(layers)
     for cell in printed.keys() | expected.keys():
         assert printed[cell] == expected[cell], (seed, cell, printed[cell], expected[cell])
+    year = next(iter(expected))[3]
+    whole = (area for cell, area in expected.items() if (cell[0], cell[3]) == ("territory", year))
+    assert check_trapezoids(layers) == sum(whole), seed
     seen |= {cell[-1] for cell in expected}
 assert seen == set(CATEGORIES), seen
