@@ -127,11 +127,9 @@ fn Section.new(patches: [Patch], scope: Scope, years: [Year]) -> Section {
   }
 }
 
-// Every year from the first report to the last, including those with no report.
+// A year with no report gets no row, since nothing says that anyone looked.
 fn years_of(outlines: [Outline]) -> List<Year> {
-  reported = outlines.filter_map(outline => outline.role.year())
-  (some(first), some(last)) = (reported.min(), reported.max()) else return []
-  List<Year>.filled_by(last - first + 1, offset => first + offset)
+  Set.of(outlines.filter_map(outline => outline.role.year())).keys().sorted()
 }
 
 fn scopes_of(outlines: [Outline]) -> List<Scope> {

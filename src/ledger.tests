@@ -95,10 +95,12 @@ test "the ledger agrees with the model on every five-year history" {
   }
 }
 
-test "there's a section for each name, and a row for each year from the first to the last" {
+test "there's a section for each name, and a row for each year with a report" {
   roles: List<Role> = [
     :territory,
+    :clearing(9999),
     :regrowth(2023),
+    :clearing(2023),
     :named_area("West"),
     :clearing(2020),
     :named_area("East"),
@@ -109,7 +111,7 @@ test "there's a section for each name, and a row for each year from the first to
   expect found.map(section => section.scope)
     == [:whole_territory, :named_area("West"), :named_area("East"), :outside_named_areas]
   for section in found {
-    expect section.gardens.rows.map(row => row.year) == [2020, 2021, 2022, 2023]
-    expect section.outside_gardens.rows.map(row => row.year) == [2020, 2021, 2022, 2023]
+    expect section.gardens.rows.map(row => row.year) == [2020, 2023, 9999]
+    expect section.outside_gardens.rows.map(row => row.year) == [2020, 2023, 9999]
   }
 }

@@ -74,7 +74,7 @@ def history(years, clearing, regrowth):
 def model(layers):
     ledger = Counter()
     reported = [properties["year"] for properties, _ in layers["clearing"] + layers["regrowth"]]
-    years = range(min(reported), max(reported) + 1)
+    years = sorted(set(reported))
     rings = [ring for outlines in layers.values() for _, rings in outlines for ring in rings]
     for x, y, area in pieces(rings):
         if not covering(layers["territory"], x, y):
