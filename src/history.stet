@@ -71,6 +71,15 @@ pub proof fn clearing_after_regrowth_is_counted(history: History, regrown: Year,
   claim history.category(later) == :repeat_clearing
 }
 
+// Regrowth is counted just when it's reported, undisputed, on ground that lay cleared.
+pub proof fn regrowth_ends_a_clearing(history: History, previous: Year, year: Year) {
+  require previous + 1 == year
+  claim (history.category(year) == :regrowth)
+    == (history.category(previous) is :first_clearing | :repeat_clearing | :still_cleared
+      and history.regrown.has(year)
+      and not history.cleared.has(year))
+}
+
 // No change is made up, and ground that's reported as cleared never passes for forest.
 pub proof fn categories_agree_with_reports(history: History, year: Year) {
   claim match history.category(year) {

@@ -100,6 +100,8 @@ fn Account.new(patches: [Patch], years: [Year]) -> Account {
 }
 
 fn Section.new(patches: [Patch], scope: Scope, years: [Year]) -> Section {
+  claim result.gardens.rows.map(row => row.year) == years
+  claim result.outside_gardens.rows.map(row => row.year) == years
   claim every d: Denominator {
     result.area.numerator(d) == total_of(patches.filter(patch => scope.includes(patch.ground)), d)
   }
