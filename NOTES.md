@@ -13,3 +13,15 @@
 4. In every year, the exact areas of all the categories add up to the territory's area.
 5. What happens in the community's gardens is never counted with what happens outside them.
 6. Ground outside the territory is never counted.
+
+## Other rules
+- A year has four digits, and may be written as a number or as text.
+- A coordinate is within 100,000,000 meters of zero. One with a fraction is refused, and never rounded. An altitude is ignored, and so is a file's `crs`.
+- A ring has to end at its first position. It may run either way, and one that crosses itself covers all the ground that it winds around (the nonzero rule).
+- A hole only takes ground from its own polygon.
+- The territory is all the ground in any of its features, and is refused if there's none.
+- Features with one name are one named area, even if they differ in case, in spaces at the ends or in how an accent was typed. The first spelling is printed, and areas come in the order that they were given.
+- A name can't be blank or have control characters.
+- If there are named areas, a last section has the ground that's in none of them.
+- Half a square meter is rounded up.
+- CSV begins with a byte-order mark, and a cell that a spreadsheet might run as a formula, such as a negative fraction, begins with an apostrophe.
