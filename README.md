@@ -44,7 +44,7 @@ Warnings on standard error tell of outlines that cover no ground in the territor
 **Proved,** for a patch of ground, given the years of the reports that cover it:
 - Repeating or reordering reports changes nothing.
 - It's a first clearing in the year of its earliest clearing report, and in no other.
-- It counts as cleared again only if regrowth was reported in a year between the two clearings, and then it always does.
+- A later clearing report counts just when regrowth was reported in a year between it and the clearing report before it.
 - It counts as regrowth just when it lay cleared, and is reported as regrown but not as cleared.
 
 **Proved,** for the ledger's exact figures, given the patches:
