@@ -69,6 +69,14 @@ test "outlines that miss the territory get a warning" with scenarios {
   })
 }
 
+test "that warning names the first such feature, counted within its own file" with scenarios {
+  with_tool(() => {
+    warning = "forest-ledger: warning: c: no ground in the territory is covered by"
+    expect run_command("--territory r --clearing c --clearing r --clearing c").stderr
+      == "{warning} 2 of its 4 outlines, starting with features[1]\n".repeat(2)
+  })
+}
+
 test "regrowth that's set aside gets a warning" with scenarios {
   with_tool(() => {
     start = "forest-ledger: warning: 2022: 4.0000 ha of regrowth isn't counted, since it"
@@ -76,6 +84,19 @@ test "regrowth that's set aside gets a warning" with scenarios {
       == "{start} has no earlier clearing on record\n"
     expect run_command("--territory t --clearing c --clearing r --regrowth r").stderr
       == "{start} is also reported as cleared that year\n"
+  })
+}
+
+test "regrowth beside a first or a repeat clearing gets a warning too" with scenarios {
+  with_tool(() => {
+    end = "4.0000 ha of regrowth isn't counted, since it is also reported as cleared that year\n"
+    expect run_command("--territory t --clearing r --regrowth r").stderr
+      == "forest-ledger: warning: 2022: {end}"
+
+    write_file("before", regrowth.replace("2022", "2021"))
+    write_file("after", regrowth.replace("2022", "2023"))
+    reports = "--clearing before --regrowth r --clearing after --regrowth after"
+    expect run_command("--territory t {reports}").stderr == "forest-ledger: warning: 2023: {end}"
   })
 }
 
@@ -96,6 +117,17 @@ test "--trapezoids prints each one's corners and history" with scenarios {
         "800,850,500,500,566 2/3,600,outside_gardens,Upper River,"
           + `"2020 first_clearing; 2022 regrowth; 2023 repeat_clearing"`
       )
+  })
+}
+
+test "--trapezoids tells gardens apart, and names each of a trapezoid's areas" with scenarios {
+  with_tool(() => {
+    write_file("b", gardens.replace(`"properties": {}`, `"properties": {"name": "Village"}`))
+    lines = run_command("{every_layer} --areas b --trapezoids").stdout.lines().map(line => "{line}")
+    expect lines.filter(line => line.contains(",gardens,") or line.contains("Village")) == [
+      `100,200,100,100,300,300,gardens,"Upper River; Village","2021 first_clearing"`,
+      `200,300,100,100,300,300,gardens,"Upper River; Village",""`,
+    ]
   })
 }
 

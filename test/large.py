@@ -6,7 +6,7 @@ import sys
 from collections import Counter
 from fractions import Fraction
 
-from layers import CATEGORIES, run
+from layers import CATEGORIES, csv_rows, run
 
 CLEARINGS = int(sys.argv[1]) if len(sys.argv) > 1 else 5000
 EAST, NORTH = 500_000, 9_300_000
@@ -42,7 +42,7 @@ layers = {
     "areas": [({"name": f"Area {at}"}, [blob(*anywhere(), 12_000, 500)]) for at in range(20)],
 }
 
-rows = run(layers, "--csv")
+rows = csv_rows(run(layers, "--csv"))
 assert len(rows) == 22 * 2 * 20, len(rows)
 
 totals = Counter()

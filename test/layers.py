@@ -12,7 +12,7 @@ CATEGORIES = [
 
 
 def run(layers, *options):
-    """Returns the CSV rows printed for `layers`, which maps an option to [(properties, rings)]."""
+    """Runs the program on `layers`, which maps an option to [(properties, rings)]."""
     command = [os.environ["PROGRAM"], *options]
     for layer, outlines in layers.items():
         features = [
@@ -28,6 +28,10 @@ def run(layers, *options):
         command += [f"--{layer}", f"{layer}.geojson"]
     output = subprocess.run(command, capture_output=True, encoding="utf-8-sig")
     assert output.returncode == 0, output.stderr
+    return output
+
+
+def csv_rows(output):
     return list(csv.DictReader(output.stdout.splitlines()))
 
 

@@ -1,5 +1,5 @@
 #!/usr/bin/env python3
-"""Compares the exact ledger with a slow model's, on random slanted outlines with holes.
+"""Compares what's printed with a slow model, on random slanted outlines with holes.
 
 The model shares neither the program's arithmetic nor its sweep. It cuts the whole map at every
 corner and crossing, and tests the middle of each piece against every outline.
@@ -7,11 +7,14 @@ corner and crossing, and tests the middle of each piece against every outline.
 import random
 from collections import Counter
 from fractions import Fraction
-from itertools import combinations
+from itertools import combinations, product
 
-from layers import CATEGORIES, mixed_number, run
+from layers import CATEGORIES, csv_rows, mixed_number, run
 
 YEARS = range(2020, 2025)
+ALSO_CLEARED = "is also reported as cleared that year"
+NO_CLEARING = "has no earlier clearing on record"
+seen = set()  # The kinds of ground that the random maps have had, so that none goes untried.
 
 
 def sides(ring):
@@ -71,21 +74,55 @@ def history(years, clearing, regrowth):
         yield str(year), category
 
 
-def model(layers):
+def survey(layers):
+    """Yields the area of each piece of the territory, and what covers it in each layer."""
+    rings = [ring for outlines in layers.values() for _, rings in outlines for ring in rings]
+    for x, y, area in pieces(rings):
+        if covering(layers["territory"], x, y):
+            yield area, {layer: covering(outlines, x, y) for layer, outlines in layers.items()}
+
+
+def model_ledger(layers, ground):
     ledger = Counter()
     reported = [properties["year"] for properties, _ in layers["clearing"] + layers["regrowth"]]
     years = sorted(set(reported))
-    rings = [ring for outlines in layers.values() for _, rings in outlines for ring in rings]
-    for x, y, area in pieces(rings):
-        if not covering(layers["territory"], x, y):
-            continue
-        here = {layer: covering(outlines, x, y) for layer, outlines in layers.items()}
+    for area, here in ground:
         named = {("named_area", properties["name"]) for properties in here["areas"]}
         account = "gardens" if here["gardens"] else "outside_gardens"
         for scope, name in {("territory", "")} | (named or {("outside_named_areas", "")}):
             for year, category in history(years, here["clearing"], here["regrowth"]):
                 ledger[scope, name, account, year, category] += area
     return ledger
+
+
+def model_warnings(layers, ground):
+    used = {id(properties) for _, here in ground for found in here.values() for properties in found}
+    for layer, outlines in layers.items():
+        unused = [at for at, (properties, _) in enumerate(outlines) if id(properties) not in used]
+        if unused:
+            seen.add("unused")
+            yield (
+                f"{layer}.geojson: no ground in the territory is covered by {len(unused)} of its "
+                f"{len(outlines)} outlines, starting with features[{unused[0]}]"
+            )
+
+    set_aside = Counter()
+    for area, here in ground:
+        cleared = {properties["year"] for properties in here["clearing"]}
+        for year in {properties["year"] for properties in here["regrowth"]}:
+            if year in cleared:
+                set_aside[year, ALSO_CLEARED] += area
+            elif all(later > year for later in cleared):
+                set_aside[year, NO_CLEARING] += area
+    for year, reason in product(YEARS, [ALSO_CLEARED, NO_CLEARING]):
+        if area := set_aside[year, reason]:
+            seen.add(reason)
+            yield f"{year}: {square_meters(area)} m2 of regrowth isn't counted, since it {reason}"
+
+
+def square_meters(area):
+    whole, part = divmod(area, 1)
+    return f"{whole} {part}" if part else f"{whole}"
 
 
 def random_layers(rng, reach):
@@ -108,30 +145,44 @@ def random_layers(rng, reach):
 def check_trapezoids(layers):
     """Checks each listed trapezoid against the model at its middle. Returns their area."""
     total = 0
-    for row in run(layers, "--trapezoids"):
+    for row in csv_rows(run(layers, "--trapezoids")):
         west, east, *heights = map(mixed_number, list(row.values())[:6])
         x, y = (west + east) / 2, sum(heights) / 4
         area = (east - west) * (sum(heights[2:]) - sum(heights[:2])) / 2
         reports = (covering(layers[layer], x, y) for layer in ("clearing", "regrowth"))
         changes = [" ".join(step) for step in history(YEARS, *reports) if step[1] in CATEGORIES[:3]]
         assert area > 0 and row["history"] == "; ".join(changes), row
+        assert covering(layers["territory"], x, y), row
+        is_garden = covering(layers["gardens"], x, y)
+        assert row["account"] == ("gardens" if is_garden else "outside_gardens"), row
+        names = {properties["name"] for properties in covering(layers["areas"], x, y)}
+        assert row["named_areas"] == "; ".join(sorted(names)), row
+        seen.update([row["account"], row["named_areas"]])
         total += area
     return total
 
 
-seen = set()
 for seed, reach in enumerate([2, 3, 5, 1000, 100_000_000] * 4):
     layers = random_layers(random.Random(seed), reach)
     printed = Counter()
-    for row in run(layers, "--csv", "--exact"):
+    output = run(layers, "--csv", "--exact")
+    for row in csv_rows(output):
         for category in CATEGORIES:
             cell = row["scope"], row["name"], row["account"], row["year"], category
             printed[cell] += mixed_number(row[f"{category}_m2"])
-    expected = model(layers)
+    ground = list(survey(layers))
+    warnings = [f"forest-ledger: warning: {warning}" for warning in model_warnings(layers, ground)]
+    assert output.stderr.splitlines() == warnings, (seed, output.stderr, warnings)
+    expected = model_ledger(layers, ground)
     for cell in printed.keys() | expected.keys():
         assert printed[cell] == expected[cell], (seed, cell, printed[cell], expected[cell])
     year = next(iter(expected))[3]
     whole = (area for cell, area in expected.items() if (cell[0], cell[3]) == ("territory", year))
     assert check_trapezoids(layers) == sum(whole), seed
     seen |= {cell[-1] for cell in expected}
-assert seen == set(CATEGORIES), seen
+assert seen == {
+    *CATEGORIES,
+    "gardens", "outside_gardens",
+    "", "A", "B", "A; B",
+    "unused", ALSO_CLEARED, NO_CLEARING,
+}, seen
