@@ -7,7 +7,7 @@ corner and crossing, and tests the middle of each piece against every outline.
 import random
 from collections import Counter
 from fractions import Fraction
-from itertools import combinations, product
+from itertools import combinations, product, zip_longest
 
 from layers import CATEGORIES, csv_rows, mixed_number, run
 
@@ -82,10 +82,13 @@ def survey(layers):
             yield area, {layer: covering(outlines, x, y) for layer, outlines in layers.items()}
 
 
+def years_of(layers):
+    return sorted({properties["year"] for properties, _ in layers["clearing"] + layers["regrowth"]})
+
+
 def model_ledger(layers, ground):
     ledger = Counter()
-    reported = [properties["year"] for properties, _ in layers["clearing"] + layers["regrowth"]]
-    years = sorted(set(reported))
+    years = years_of(layers)
     for area, here in ground:
         named = {("named_area", properties["name"]) for properties in here["areas"]}
         account = "gardens" if here["gardens"] else "outside_gardens"
@@ -93,6 +96,40 @@ def model_ledger(layers, ground):
             for year, category in history(years, here["clearing"], here["regrowth"]):
                 ledger[scope, name, account, year, category] += area
     return ledger
+
+
+def model_tables(layers, ledger):
+    """Yields the lines of the rounded tables, without their padding or their blank lines."""
+    names = dict.fromkeys(properties["name"] for properties, _ in layers["areas"])
+    titles = {
+        ("territory", ""): "Whole territory",
+        **{("named_area", name): f"Area: {name}" for name in names},
+        ("outside_named_areas", ""): "Outside the named areas",
+    }
+    years = years_of(layers)
+    for scope, title in titles.items():
+        outside, gardens = (
+            [[ledger[(*scope, account, str(year), name)] for name in CATEGORIES] for year in years]
+            for account in ("outside_gardens", "gardens")
+        )
+        yield f"== {title} ({hectares(sum(outside[0] + gardens[0]))} ha) =="
+        yield from model_table("Outside gardens", years, outside)
+        yield from model_table("Community gardens", years, gardens)
+
+
+def model_table(heading, years, rows):
+    if not any(rows[0]):
+        yield f"{heading}: none"
+        return
+    yield f"{heading}: {hectares(sum(rows[0]))} ha"
+    yield " ".join(name.replace("_", " ").capitalize() for name in ["year", *CATEGORIES])
+    totals = [sum(column) for column in zip(*rows)][:3]
+    for label, areas in [*zip(years, rows), ("Total", totals)]:
+        yield " ".join([str(label), *map(hectares, areas)])
+
+
+def hectares(area):
+    return "%d.%04d" % divmod((2 * area + 1) // 2, 10_000)
 
 
 def model_warnings(layers, ground):
@@ -176,6 +213,9 @@ for seed, reach in enumerate([2, 3, 5, 1000, 100_000_000] * 4):
     expected = model_ledger(layers, ground)
     for cell in printed.keys() | expected.keys():
         assert printed[cell] == expected[cell], (seed, cell, printed[cell], expected[cell])
+    tables = [" ".join(line.split()) for line in run(layers).stdout.splitlines() if line]
+    for line, expected_line in zip_longest(tables, model_tables(layers, expected)):
+        assert line == expected_line, (seed, line, expected_line)
     year = next(iter(expected))[3]
     whole = (area for cell, area in expected.items() if (cell[0], cell[3]) == ("territory", year))
     assert check_trapezoids(layers) == sum(whole), seed

@@ -7,3 +7,11 @@ example=$(dirname "$0")/../example
   --clearing "$example/clearing.geojson" --regrowth "$example/regrowth.geojson" \
   --gardens "$example/gardens.geojson" > out
 diff "$example/ledger.txt" out
+
+# A ledger that can't be written mustn't pass for one that was.
+if [ -c /dev/full ]; then
+  status=0
+  "$PROGRAM" --territory "$example/territory.geojson" > /dev/full 2> errors || status=$?
+  test "$status" = 3
+  grep -q "the output is incomplete" errors
+fi
