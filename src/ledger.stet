@@ -99,28 +99,37 @@ fn Account.new(patches: [Patch], years: [Year]) -> Account {
   Account { area: area_where(patches, _ => true), rows: years.map(year => Row(patches, year)) }
 }
 
+spec fn Account.years(self) -> [Year] { @rows.map(row => row.year) }
+
+// The account's area and all of its rows are those of just these patches.
+spec fn Account.counts(self, patches: [Patch]) -> Bool {
+  (every d: Denominator { @area.numerator(d) == total_of(patches, d) })
+    and every row in @rows { row.counts(patches) }
+}
+
+// This doesn't call `Scope.includes`, so that a slip there breaks a claim.
+spec fn patches_in(patches: [Patch], scope: Scope) -> [Patch] {
+  match scope {
+    :whole_territory => patches
+    :named_area(name) => patches.filter(patch => patch.ground.named_areas.has(name))
+    :outside_named_areas => patches.filter(patch => patch.ground.named_areas.size == 0)
+  }
+}
+
+// The section's figures are those of just the patches in its own scope, with the gardens apart.
+spec fn Section.counts(self, patches: [Patch]) -> Bool {
+  included = patches_in(patches, @scope)
+  (every d: Denominator { @area.numerator(d) == total_of(included, d) })
+    and @gardens.counts(included.filter(patch => patch.ground.is_garden))
+    and @outside_gardens.counts(included.filter(patch => not patch.ground.is_garden))
+}
+
 fn Section.new(patches: [Patch], scope: Scope, years: [Year]) -> Section {
-  claim result.gardens.rows.map(row => row.year) == years
-  claim result.outside_gardens.rows.map(row => row.year) == years
-  claim every d: Denominator {
-    result.area.numerator(d) == total_of(patches.filter(patch => scope.includes(patch.ground)), d)
-  }
-
-  claim every row in result.gardens.rows {
-    row.counts(
-      patches.filter(patch => scope.includes(patch.ground)).filter(patch => patch.ground.is_garden)
-    )
-  }
-
-  claim every row in result.outside_gardens.rows {
-    row.counts(
-      patches
-        .filter(patch => scope.includes(patch.ground))
-        .filter(patch => not patch.ground.is_garden)
-    )
-  }
+  claim result.scope == scope and result.counts(patches)
+  claim result.gardens.years() == years and result.outside_gardens.years() == years
 
   included = patches.filter(patch => scope.includes(patch.ground))
+  prove identical(included[..], patches_in(patches, scope))
   Section {
     scope,
     area: area_where(included, _ => true),
@@ -129,14 +138,50 @@ fn Section.new(patches: [Patch], scope: Scope, years: [Year]) -> Section {
   }
 }
 
+// These are the years that have a report, each once and from the earliest.
+spec fn are_reported_years(years: [Year], outlines: [Outline]) -> Bool {
+  (every at in 1..years.size { years[at - 1] < years[at] }) and every year: Year {
+    years.has(year) == any outline in outlines {
+      outline.role == :clearing(year) or outline.role == :regrowth(year)
+    }
+  }
+}
+
 // A year with no report gets no row, since nothing says that anyone looked.
 fn years_of(outlines: [Outline]) -> List<Year> {
+  claim are_reported_years(result, outlines)
+
   Set.of(outlines.filter_map(outline => outline.role.year())).keys().sorted()
 }
 
+// The named areas, each once, in the order of their first outlines.
+spec fn named_scopes(outlines: [Outline]) -> [Scope] {
+  claim every scope in result { result.count_of(scope) == 1 }
+  claim every scope: Scope {
+    result.has(scope)
+      == (scope is :named_area(name)
+        and any outline in outlines { outline.role == :named_area(name) })
+  }
+
+  last = outlines.last() else return []
+  earlier = named_scopes(outlines[..outlines.size - 1])
+  :named_area(name) = last.role else return earlier
+  if earlier.has(:named_area(name)) { earlier } else { earlier + [Scope.named_area(name)] }
+}
+
+spec fn listed_scopes(outlines: [Outline]) -> [Scope] {
+  named = named_scopes(outlines)
+  if named.size == 0 { return [:whole_territory] }
+  [Scope.whole_territory] + named + [Scope.outside_named_areas]
+}
+
 fn scopes_of(outlines: [Outline]) -> List<Scope> {
+  claim result == listed_scopes(outlines)
+
   var scopes: List<Scope> = [:whole_territory]
-  for outline in outlines {
+  for at, outline in outlines {
+    invariant scopes == [Scope.whole_territory] + named_scopes(outlines[..at])
+
     if outline.role is :named_area(name) { scopes.push_unique(:named_area(name)) }
   }
 
@@ -146,6 +191,13 @@ fn scopes_of(outlines: [Outline]) -> List<Scope> {
 
 // The whole territory comes first, and then the named areas in the order that they were given.
 pub fn sections(outlines: [Outline], patches: [Patch]) -> List<Section> {
+  claim result.map(section => section.scope) == listed_scopes(outlines)
+  claim every section in result { section.counts(patches) }
+  claim every section in result {
+    are_reported_years(section.gardens.years(), outlines)
+      and are_reported_years(section.outside_gardens.years(), outlines)
+  }
+
   years = years_of(outlines)
   scopes_of(outlines).map(scope => Section(patches, scope, years))
 }
