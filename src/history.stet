@@ -41,8 +41,20 @@ pub fn History.category(self, year: Year) -> Category {
 
 // Lists the clearings and regrowths that count, from the earliest.
 pub fn History.changes(self) -> List<(Year, Category)> {
+  claim every at in 1..result.size { result[at - 1].0 < result[at].0 }
+  claim every (year, category) in result { category.is_change and category == @category(year) }
+  claim every year: Year {
+    if @category(year).is_change { result.has((year, @category(year))) }
+  }
+
   var years = (@cleared + @regrown).sorted()
   years.dedup()
+  prove every year: Year {
+    if @category(year).is_change { years.has(year) }
+  } by {
+    categories_agree_with_reports(self, year)
+  }
+
   years.map(year => (year, @category(year))).filter(((_, category)) => category.is_change)
 }
 

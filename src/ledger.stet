@@ -205,13 +205,41 @@ pub fn sections(outlines: [Outline], patches: [Patch]) -> List<Section> {
 // Ground that was reported as regrown in a year, but can't be counted as regrowth.
 pub data SetAside { year: Year, also_cleared: Area, never_cleared: Area }
 
+spec fn SetAside.counts(self, patches: [Patch]) -> Bool {
+  regrown = patches.filter(patch => patch.ground.history.regrown.has(@year))
+  disputed = regrown.filter(patch => patch.ground.history.cleared.has(@year))
+  every d: Denominator {
+    @also_cleared.numerator(d) == total_of(disputed, d)
+      and @never_cleared.numerator(d) == total_in(regrown, @year, :never_cleared, d)
+  }
+}
+
+fn SetAside.new(patches: [Patch], year: Year) -> SetAside {
+  claim result.year == year and result.counts(patches)
+
+  regrown = patches.filter(patch => patch.ground.history.regrown.has(year))
+  SetAside {
+    year,
+    also_cleared: area_where(regrown, ground => ground.history.cleared.has(year)),
+    never_cleared: area_in(regrown, year, :never_cleared),
+  }
+}
+
 pub fn set_aside_regrowth(outlines: [Outline], patches: [Patch]) -> List<SetAside> {
-  years_of(outlines).map(year => {
-    regrown = patches.filter(patch => patch.ground.history.regrown.has(year))
-    SetAside {
-      year,
-      also_cleared: area_where(regrown, ground => ground.history.cleared.has(year)),
-      never_cleared: area_in(regrown, year, :never_cleared),
-    }
-  })
+  claim are_reported_years(result.map(set_aside => set_aside.year), outlines)
+  claim every set_aside in result { set_aside.counts(patches) }
+
+  years_of(outlines).map(year => SetAside(patches, year))
+}
+
+// All the ground that's reported as regrown is counted, or was regrowing already, or is set aside
+// for just one reason. So none is dropped in silence.
+pub proof fn regrowth_is_accounted_for(regrown: [Patch], set_aside: SetAside, d: Denominator) {
+  require every patch in regrown { patch.ground.history.regrown.has(set_aside.year) }
+  require set_aside.counts(regrown)
+  claim total_of(regrown, d)
+    == total_in(regrown, set_aside.year, :regrowth, d)
+      + total_in(regrown, set_aside.year, :still_regrowing, d)
+      + set_aside.also_cleared.numerator(d)
+      + set_aside.never_cleared.numerator(d)
 }

@@ -1,7 +1,7 @@
 // Writes the ledger out.
 import csv
 import unicode { Align }
-import ./area { Area }
+import ./area { Area, Denominator }
 import ./history { Category }
 import ./ledger { Account, Scope, Section, SetAside }
 import ./overlay { Outline }
@@ -33,13 +33,20 @@ fn title(scope: Scope) -> Text {
   }
 }
 
+fn total_over_years(account: Account, category: Category) -> Area {
+  claim every d: Denominator {
+    result.numerator(d) == account.rows.sum(row => row.areas[Int(category)].numerator(d))
+  }
+
+  var total = Area.zero()
+  for row in account.rows { total.add(row.areas[Int(category)]) }
+  total
+}
+
 // Only changes are added up, since the other categories hold the same ground year after year.
 fn totals(account: Account) -> List<Area> {
-  Category.all.filter(category => category.is_change).map(category => {
-    var total = Area.zero()
-    for row in account.rows { total.add(row.areas[Int(category)]) }
-    total
-  })
+  changes = Category.all.filter(category => category.is_change)
+  changes.map(category => total_over_years(account, category))
 }
 
 fn account_table(heading: Str, account: Account, unit: Unit) -> Text {
