@@ -1,5 +1,8 @@
 // Exact areas, in square meters.
+part proofs/area
+
 import big { Integer, Nat }
+import ./ratio { Ratio }
 
 pub type Denominator = Nat where not it.is_zero()
 
@@ -7,6 +10,17 @@ pub type Denominator = Nat where not it.is_zero()
 // and each crossing may bring a new denominator. A common one would run to many thousands of digits
 // and slow down every addition, so it's only worked out when it's needed.
 pub type Area { numerators: Map<Denominator, Integer> }
+
+type Term = MapEntry<Denominator, Integer>
+
+spec fn term_value(term: Term) -> Ratio {
+  Ratio { numerator: term.value.value(), denominator: term.key.value() }
+}
+
+spec fn sum_of_terms(terms: [Term]) -> Ratio { ratio.sum(terms.map(term => term_value(term))) }
+
+// The area in square meters.
+pub spec fn Area.value(self) -> Ratio { sum_of_terms(@numerators.entry_list()) }
 
 // An area's value is the sum of `numerator(d) / d` over every d. So if the numerators of some areas
 // add up for every d, the areas add up exactly.
@@ -39,31 +53,59 @@ pub fn Area.add(edit self, other: Area) {
 }
 
 // A fraction in its lowest terms, so that `==` compares values.
-pub data Fraction { numerator: Integer, denominator: Integer }
+pub data Fraction { numerator: Integer, denominator: Integer } where denominator.sign() > 0
 
-fn gcd(a: Integer, b: Integer) -> Integer { a.magnitude.gcd(b.magnitude).to_integer() }
+pub spec fn Fraction.value(self) -> Ratio {
+  Ratio { numerator: @numerator.value(), denominator: @denominator.value() }
+}
+
+fn gcd(a: Integer, b: Integer) -> Integer {
+  claim result.value() >= 0
+
+  a.magnitude.gcd(b.magnitude).to_integer()
+}
+
+// The library's gcd isn't proved, so this makes sure that dividing by one leaves nothing over.
+fn divide_out(multiple: Integer, factor: Integer) -> Integer {
+  claim factor.value() != 0 and result.value() * factor.value() == multiple.value()
+
+  parts = multiple.div_rem_floor(factor) else panic("a common factor is never zero")
+  if not parts.remainder.is_zero() { panic("a common factor leaves no remainder") }
+  parts.quotient
+}
 
 fn floor_div(dividend: Integer, divisor: Integer) -> Integer {
+  claim if divisor.value() > 0 {
+    0 <= dividend.value() - result.value() * divisor.value() < divisor.value()
+  }
+
   (dividend.div_rem_floor(divisor) else panic("a denominator is never zero")).quotient
 }
 
 pub fn Fraction.new(numerator: Integer, denominator: Integer) -> Fraction {
   require denominator.sign() > 0
+  claim result.value()
+    .equals(Ratio { numerator: numerator.value(), denominator: denominator.value() })
 
   common = gcd(numerator, denominator)
-  Fraction { numerator: floor_div(numerator, common), denominator: floor_div(denominator, common) }
+  Fraction {
+    numerator: divide_out(numerator, common),
+    denominator: divide_out(denominator, common),
+  }
 }
 
 // This is Knuth's addition (TAOCP 4.5.1). If `other` is short, it never needs the gcd of two long
 // numbers, which is slow.
 fn Fraction.plus(self, other: Fraction) -> Fraction {
+  claim result.value().equals(@value().plus(other.value()))
+
   shared = gcd(@denominator, other.denominator)
-  own = floor_div(@denominator, shared)
-  sum = @numerator.mul(floor_div(other.denominator, shared)).add(other.numerator.mul(own))
+  own = divide_out(@denominator, shared)
+  sum = @numerator.mul(divide_out(other.denominator, shared)).add(other.numerator.mul(own))
   common = gcd(sum, shared)
   Fraction {
-    numerator: floor_div(sum, common),
-    denominator: own.mul(floor_div(other.denominator, common)),
+    numerator: divide_out(sum, common),
+    denominator: own.mul(divide_out(other.denominator, common)),
   }
 }
 
@@ -78,9 +120,20 @@ pub Fraction is Shown {
 }
 
 pub fn Area.exact(self) -> Fraction {
+  claim result.value().equals(@value())
+
   var sum = Fraction(Integer.from_int(0), Integer.from_int(1))
+  spec terms = @numerators.entry_list()
+  spec var done = 0
   for denominator, numerator in @numerators {
-    sum = sum.plus(Fraction(numerator, denominator.to_integer()))
+    invariant 0 <= done <= terms.size and identical(_rest.entry_list(), terms[done..])
+    invariant sum.value().equals(sum_of_terms(terms[..done]))
+
+    term = Fraction(numerator, denominator.to_integer())
+    spec before = sum.value()
+    sum = sum.plus(term)
+    proof adds_next_term(terms, done, before, term.value(), sum.value())
+    spec done += 1
   }
 
   sum

@@ -1,0 +1,30 @@
+// Rational numbers for claims, with schoolbook arithmetic. Nothing here is ever run.
+
+// A ratio is never reduced, so compare values by `equals`.
+pub spec data Ratio { numerator: Int, denominator: Int } where denominator > 0
+
+pub spec fn Ratio.equals(self, other: Ratio) -> Bool {
+  @numerator * other.denominator == other.numerator * @denominator
+}
+
+pub spec fn Ratio.plus(self, other: Ratio) -> Ratio {
+  Ratio {
+    numerator: @numerator * other.denominator + other.numerator * @denominator,
+    denominator: @denominator * other.denominator,
+  }
+}
+
+pub spec fn sum(ratios: [Ratio]) -> Ratio {
+  last = ratios.last() else return Ratio { numerator: 0, denominator: 1 }
+  sum(ratios[..ratios.size - 1]).plus(last)
+}
+
+pub proof fn equals_is_transitive(a: Ratio, b: Ratio, c: Ratio) {
+  require a.equals(b), b.equals(c)
+  claim a.equals(c)
+}
+
+pub proof fn equals_add_to_equals(a: Ratio, b: Ratio, same_a: Ratio, same_b: Ratio) {
+  require a.equals(same_a), b.equals(same_b)
+  claim a.plus(b).equals(same_a.plus(same_b))
+}
