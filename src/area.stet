@@ -141,21 +141,40 @@ pub fn Area.exact(self) -> Fraction {
 
 // Rounds the exact area to the nearest square meter, and a half upward.
 pub fn Area.rounded(self) -> Int {
+  claim @value().rounds_to(result)
+
   // Each fraction is cut off after 64 binary places, so the sum falls short by less than one last
   // place for each. That settles the answer unless the area is at, or very near, a half.
   var estimate = Integer.from_int(1).shl(63)
+  spec terms = @numerators.entry_list()
+  spec var done = 0
+  proof big.power_of_two_is_shift(63)
+  proof big.power_of_two_is_shift(64)
   for denominator, numerator in @numerators {
-    estimate = estimate.add(floor_div(numerator.shl(64), denominator.to_integer()))
+    invariant 0 <= done <= terms.size and identical(_rest.entry_list(), terms[done..])
+    invariant is_estimate(estimate.value() - (1 << 63), sum_of_terms(terms[..done]), done)
+
+    cut_off = floor_div(numerator.shl(64), denominator.to_integer())
+    proof estimates_next_term(terms, done, estimate.value() - (1 << 63), cut_off.value())
+    estimate = estimate.add(cut_off)
+    spec done += 1
   }
 
   var nearest = estimate.shr(64)
+  proof estimate_settles(estimate.value() - (1 << 63), @value(), terms.size, nearest.value())
   if nearest != estimate.add_int(@numerators.size).shr(64) {
-    Fraction { numerator, denominator } = @exact()
+    exact = @exact()
+    Fraction { numerator, denominator } = exact
     nearest = floor_div(numerator.mul_int(2).add(denominator), denominator.mul_int(2))
+    proof ratio.equals_round_alike(exact.value(), @value(), nearest.value())
   }
 
   nearest.to_int() else panic("an area on the grid fits in an Int")
 }
 
 // Rounding is much quicker than the exact sum, and nearly always settles it.
-pub fn Area.is_zero(self) -> Bool { @rounded() == 0 and @exact().numerator.is_zero() }
+pub fn Area.is_zero(self) -> Bool {
+  claim result == (@value().numerator == 0)
+
+  @rounded() == 0 and @exact().numerator.is_zero()
+}

@@ -14,6 +14,11 @@ pub spec fn Ratio.plus(self, other: Ratio) -> Ratio {
   }
 }
 
+// `whole` is the nearest whole number, or the greater of two that are as near.
+pub spec fn Ratio.rounds_to(self, whole: Int) -> Bool {
+  (2 * whole - 1) * @denominator <= 2 * @numerator < (2 * whole + 1) * @denominator
+}
+
 pub spec fn sum(ratios: [Ratio]) -> Ratio {
   last = ratios.last() else return Ratio { numerator: 0, denominator: 1 }
   sum(ratios[..ratios.size - 1]).plus(last)
@@ -27,4 +32,9 @@ pub proof fn equals_is_transitive(a: Ratio, b: Ratio, c: Ratio) {
 pub proof fn equals_add_to_equals(a: Ratio, b: Ratio, same_a: Ratio, same_b: Ratio) {
   require a.equals(same_a), b.equals(same_b)
   claim a.plus(b).equals(same_a.plus(same_b))
+}
+
+pub proof fn equals_round_alike(a: Ratio, b: Ratio, whole: Int) {
+  require a.equals(b), a.rounds_to(whole)
+  claim b.rounds_to(whole)
 }
