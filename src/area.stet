@@ -22,10 +22,28 @@ spec fn sum_of_terms(terms: [Term]) -> Ratio { ratio.sum(terms.map(term => term_
 // The area in square meters.
 pub spec fn Area.value(self) -> Ratio { sum_of_terms(@numerators.entry_list()) }
 
-// An area's value is the sum of `numerator(d) / d` over every d. So if the numerators of some areas
-// add up for every d, the areas add up exactly.
+// Most claims about sums are made one denominator at a time. `values_add_up` shows that it's
+// enough.
 pub spec fn Area.numerator(self, denominator: Denominator) -> Int {
   if @numerators.get(denominator) is some(numerator) { numerator.value() } else { 0 }
+}
+
+pub spec fn total_value(areas: [Area]) -> Ratio { ratio.sum(areas.map(area => area.value())) }
+
+// If the numerators of some areas add up for every denominator, the areas add up exactly.
+pub proof fn values_add_up(parts: [Area], whole: Area) {
+  require every d: Denominator { parts.sum(area => area.numerator(d)) == whole.numerator(d) }
+  claim total_value(parts).equals(whole.value())
+
+  all_terms_have_total_value(parts)
+  prove every d: Denominator {
+    numerator_in(all_terms(parts), d) == numerator_in(whole.numerators.entry_list(), d)
+  } by {
+    all_terms_have_total_numerator(parts, d)
+    terms_have_numerator(whole, d)
+  }
+
+  numerators_decide_sum(all_terms(parts), whole.numerators.entry_list())
 }
 
 pub fn Area.zero() -> Area {

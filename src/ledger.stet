@@ -76,6 +76,16 @@ spec fn Row.counts(self, patches: [Patch]) -> Bool {
   }
 }
 
+// Such a figure is the exact sum of those patches, in square meters.
+pub proof fn figure_is_exact(row: Row, patches: [Patch], category: Category) {
+  require row.counts(patches)
+
+  spec counted = patches.filter(patch => patch.ground.history.category(row.year) == category)
+  claim area.total_value(counted.map(patch => patch.area)).equals(row.areas[Int(category)].value())
+
+  area.values_add_up(counted.map(patch => patch.area), row.areas[Int(category)])
+}
+
 fn area_in(patches: [Patch], year: Year, category: Category) -> Area {
   claim every d: Denominator { result.numerator(d) == total_in(patches, year, category, d) }
 
@@ -136,6 +146,16 @@ fn Section.new(patches: [Patch], scope: Scope, years: [Year]) -> Section {
     outside_gardens: Account(included.filter(patch => not patch.ground.is_garden), years),
     gardens: Account(included.filter(patch => patch.ground.is_garden), years),
   }
+}
+
+// In every year, the twelve figures of a section add up to its area, in exact square meters.
+pub proof fn categories_add_up(section: Section, at: Size) {
+  require at < section.outside_gardens.rows.size, at < section.gardens.rows.size
+
+  spec figures = section.outside_gardens.rows[at].areas + section.gardens.rows[at].areas
+  claim area.total_value(figures).equals(section.area.value())
+
+  area.values_add_up(figures, section.area)
 }
 
 // These are the years that have a report, each once and from the earliest.

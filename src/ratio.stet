@@ -38,3 +38,17 @@ pub proof fn equals_round_alike(a: Ratio, b: Ratio, whole: Int) {
   require a.equals(b), a.rounds_to(whole)
   claim b.rounds_to(whole)
 }
+
+pub proof fn plus_regroups(a: Ratio, b: Ratio, c: Ratio) {
+  claim a.plus(b).plus(c) == a.plus(b.plus(c))
+  claim a.plus(b).plus(c) == a.plus(c).plus(b)
+}
+
+pub proof fn sums_join(a: [Ratio], b: [Ratio]) {
+  claim sum(a + b) == sum(a).plus(sum(b))
+
+  last = b.last() else return
+  earlier = b[..b.size - 1]
+  sums_join(a, earlier)
+  plus_regroups(sum(a), sum(earlier), last)
+}

@@ -43,3 +43,98 @@ proof fn estimate_settles(estimate: Int, value: Ratio, slack: Int, whole: Int) {
   scaling_keeps_order((2 * whole - 1) * (1 << 63), estimate, value.denominator)
   scaling_keeps_order(estimate + slack, (2 * whole + 1) * (1 << 63), value.denominator)
 }
+
+// Unlike those of one area, these terms may share a denominator.
+spec fn all_terms(areas: [Area]) -> [Term] { areas.flat_map(area => area.numerators.entry_list()) }
+
+spec fn numerator_in(terms: [Term], d: Denominator) -> Int {
+  terms.sum(term => if term.key == d { term.value.value() } else { 0 })
+}
+
+spec fn sum_over(terms: [Term], d: Denominator) -> Ratio {
+  Ratio { numerator: numerator_in(terms, d), denominator: d.value() }
+}
+
+spec fn terms_not_over(terms: [Term], d: Denominator) -> [Term] {
+  terms.filter(term => term.key != d)
+}
+
+proof fn terms_have_numerator(area: Area, d: Denominator) {
+  claim numerator_in(area.numerators.entry_list(), d) == area.numerator(d)
+}
+
+proof fn all_terms_have_total_numerator(areas: [Area], d: Denominator) {
+  claim numerator_in(all_terms(areas), d) == areas.sum(area => area.numerator(d))
+
+  last = areas.last() else return
+  all_terms_have_total_numerator(areas[..areas.size - 1], d)
+  terms_have_numerator(last, d)
+}
+
+proof fn all_terms_have_total_value(areas: [Area]) {
+  claim sum_of_terms(all_terms(areas)) == total_value(areas)
+
+  last = areas.last() else return
+  earlier = areas[..areas.size - 1]
+  all_terms_have_total_value(earlier)
+  terms_join(all_terms(earlier), last.numerators.entry_list())
+}
+
+proof fn terms_join(a: [Term], b: [Term]) {
+  claim sum_of_terms(a + b) == sum_of_terms(a).plus(sum_of_terms(b))
+
+  ratio.sums_join(a.map(term => term_value(term)), b.map(term => term_value(term)))
+}
+
+// The terms over one denominator can be gathered into one, and added last.
+proof fn terms_gather(terms: [Term], d: Denominator) {
+  claim sum_of_terms(terms).equals(sum_of_terms(terms_not_over(terms, d)).plus(sum_over(terms, d)))
+
+  last = terms.last() else return
+  earlier = terms[..terms.size - 1]
+  (others, gathered, added) =
+    (sum_of_terms(terms_not_over(earlier, d)), sum_over(earlier, d), term_value(last))
+  terms_gather(earlier, d)
+  prove sum_of_terms(terms) == sum_of_terms(earlier).plus(added)
+  ratio.equals_add_to_equals(sum_of_terms(earlier), added, others.plus(gathered), added)
+  ratio.plus_regroups(others, gathered, added)
+  if last.key == d {
+    prove sum_of_terms(terms_not_over(terms, d)) == others
+    ratio.equals_add_to_equals(others, gathered.plus(added), others, sum_over(terms, d))
+    ratio.equals_is_transitive(
+      sum_of_terms(terms),
+      others.plus(gathered.plus(added)),
+      others.plus(sum_over(terms, d)),
+    )
+  } else {
+    prove sum_of_terms(terms_not_over(terms, d)) == others.plus(added)
+    prove sum_over(terms, d) == gathered
+  }
+}
+
+proof fn numerators_decide_sum(a: [Term], b: [Term]) {
+  require every d: Denominator { numerator_in(a, d) == numerator_in(b, d) }
+  claim sum_of_terms(a).equals(sum_of_terms(b))
+  decreases a.size + b.size
+
+  first = (a + b).first() else return
+  (a_others, b_others) = (terms_not_over(a, first.key), terms_not_over(b, first.key))
+  prove every d: Denominator { numerator_in(a_others, d) == numerator_in(b_others, d) } by {
+    other_numerators_stay(a, first.key, d)
+    other_numerators_stay(b, first.key, d)
+  }
+
+  numerators_decide_sum(a_others, b_others)
+  terms_gather(a, first.key)
+  terms_gather(b, first.key)
+  (a_rest, b_rest, gathered) =
+    (sum_of_terms(a_others), sum_of_terms(b_others), sum_over(a, first.key))
+  ratio.equals_add_to_equals(a_rest, gathered, b_rest, gathered)
+  ratio.equals_is_transitive(sum_of_terms(a), a_rest.plus(gathered), b_rest.plus(gathered))
+  ratio.equals_is_transitive(sum_of_terms(a), b_rest.plus(gathered), sum_of_terms(b))
+}
+
+proof fn other_numerators_stay(terms: [Term], gone: Denominator, d: Denominator) {
+  claim numerator_in(terms_not_over(terms, gone), d)
+    == if d == gone { 0 } else { numerator_in(terms, d) }
+}
