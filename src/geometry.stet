@@ -124,11 +124,11 @@ pub fn Line.height_at(self, x: Coordinate) -> Fraction {
   )
 }
 
-// Adds `sign` times the line's integral from 0 to x, which is x (rise x + 2 offset) / (2 run).
-fn Line.add_integral(self, edit area: Area, x: Coordinate, sign: Int) {
+// Adds a multiple of the line's integral from 0 to x, which is x (rise x + 2 offset) / (2 run).
+fn Line.add_integral(self, edit area: Area, x: Coordinate, times: Int) {
   height = x.numerator * @rise + i128(2) * @offset * x.denominator
   area.add_fraction(
-    Integer.from_i128(x.numerator * sign).mul(Integer.from_i128(height)),
+    Integer.from_i128(x.numerator).mul(Integer.from_i128(height)).mul_int(times),
     Integer.from_i128(i128(x.denominator) * x.denominator).mul_int(2 * @run).magnitude,
   )
 }
@@ -138,9 +138,9 @@ pub data Trapezoid { left: Coordinate, right: Coordinate, bottom: Line, top: Lin
 
 // Each corner adds its own fraction, so those of trapezoids that lie side by side cancel out, and
 // the sum stays short.
-pub fn Trapezoid.add_to(self, edit area: Area) {
-  @top.add_integral(edit area, @right, 1)
-  @top.add_integral(edit area, @left, -1)
-  @bottom.add_integral(edit area, @right, -1)
-  @bottom.add_integral(edit area, @left, 1)
+pub fn Trapezoid.add_to(self, edit area: Area, times: Int = 1) {
+  @top.add_integral(edit area, @right, times)
+  @top.add_integral(edit area, @left, -times)
+  @bottom.add_integral(edit area, @right, -times)
+  @bottom.add_integral(edit area, @left, times)
 }

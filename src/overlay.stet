@@ -1,6 +1,7 @@
 // Lays all the outlines over the territory, and finds the history of each piece of it.
 import unicode
 import ./area { Area }
+import ./audit
 import ./geometry { Ring, Trapezoid }
 import ./history { History, Year }
 import ./sweep { Winding }
@@ -95,7 +96,7 @@ fn ground_under(outlines: [Outline], covering: [Size]) -> Ground {
 // Visits each trapezoid in the territory, with the indexes of the outlines that cover it.
 fn slice_territory<E>(outlines: [Outline], visit: fn(Trapezoid, [Size]) fails E) {
   (rings, owners) = rings_of(outlines)
-  sweep.slice(rings, (trapezoid, windings) => {
+  audit.checked_slice(rings, (trapezoid, windings) => {
     covering = covering_outlines(windings, owners)
     if covering.any(index => outlines[index].role is :territory) { visit(trapezoid, covering) }
   })
