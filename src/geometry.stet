@@ -1,6 +1,7 @@
 // Exact points, edges and trapezoids. x grows to the right, which is east, and y grows upward.
 import big { Integer }
 import ./area { Area, Fraction }
+import ./ratio { Ratio }
 
 // This is well beyond any map grid of the Earth, and keeps every product here within an i128.
 pub const max_meters = 100_000_000
@@ -21,7 +22,11 @@ pub type Scaled = i128 where -max_scaled <= it <= max_scaled
 pub data Point { x: Scaled, y: Scaled, scale: Scale }
 
 // A coordinate in its lowest terms, so that `==` compares values.
-pub data Coordinate { numerator: i128, denominator: Int }
+pub data Coordinate { numerator: Scaled, denominator: Scale }
+
+spec fn Coordinate.value(self) -> Ratio {
+  Ratio { numerator: @numerator, denominator: @denominator }
+}
 
 pub fn Coordinate.fraction(self) -> Fraction {
   Fraction(Integer.from_i128(@numerator), Integer.from_int(@denominator))
@@ -117,11 +122,30 @@ pub fn Edge.line(self) -> Line {
   Line { rise, run, offset: @start.y * run - @start.x * rise }
 }
 
+spec fn Line.y_at(self, x: Coordinate) -> Ratio {
+  Ratio {
+    numerator: @rise * x.numerator + @offset * x.denominator,
+    denominator: @run * x.denominator,
+  }
+}
+
+fn Line.scaled_height_at(self, x: Coordinate) -> Integer {
+  Integer.from_i128(x.numerator * @rise + i128(@offset) * x.denominator)
+}
+
 pub fn Line.height_at(self, x: Coordinate) -> Fraction {
-  Fraction(
-    Integer.from_i128(x.numerator * @rise + i128(@offset) * x.denominator),
-    Integer.from_i128(i128(@run) * x.denominator),
-  )
+  claim result.value().equals(@y_at(x))
+
+  Fraction(@scaled_height_at(x), Integer.from_i128(i128(@run) * x.denominator))
+}
+
+fn Line.is_below_at(self, other: Line, x: Coordinate) -> Bool {
+  claim result == @y_at(x).is_below(other.y_at(x))
+
+  own = @scaled_height_at(x).mul_int(other.run)
+  others = other.scaled_height_at(x).mul_int(@run)
+  proof scaling_keeps_order(own.value(), others.value(), x.denominator)
+  own.compare(others) < 0
 }
 
 // Adds a multiple of the line's integral from 0 to x, which is x (rise x + 2 offset) / (2 run).
@@ -135,6 +159,18 @@ fn Line.add_integral(self, edit area: Area, x: Coordinate, times: Int) {
 
 // The ground between two lines and two vertical sides. It's a triangle if the lines meet at a side.
 pub data Trapezoid { left: Coordinate, right: Coordinate, bottom: Line, top: Line }
+
+// Ground that's inside out has a negative area, which could hide ground that was counted twice.
+pub fn Trapezoid.is_inside_out(self) -> Bool {
+  claim result
+    == (@right.value().is_below(@left.value())
+      or @top.y_at(@left).is_below(@bottom.y_at(@left))
+      or @top.y_at(@right).is_below(@bottom.y_at(@right)))
+
+  compare_scaled(@right.numerator, @right.denominator, @left.numerator, @left.denominator) < 0
+    or @top.is_below_at(@bottom, @left)
+    or @top.is_below_at(@bottom, @right)
+}
 
 // Each corner adds its own fraction, so those of trapezoids that lie side by side cancel out, and
 // the sum stays short.

@@ -26,3 +26,17 @@ test "a trapezoid that ends between whole meters has an exact area" {
 
   expect "{area.exact()}" == "0 1/6"
 }
+
+test "a trapezoid is inside out if it runs backward, or a hair past where its lines cross" {
+  (rising, falling) = (edge(0, 0, 1, 2).line(), edge(0, 1, 1, 0).line())
+  crossing = Coordinate { numerator: 1, denominator: 3 }
+  before = Coordinate { numerator: 333_333_333_333_333, denominator: 1_000_000_000_000_000 }
+  after = Coordinate { numerator: 333_333_333_333_337, denominator: 1_000_000_000_000_000 }
+
+  closing = Trapezoid { left: before, right: crossing, bottom: rising, top: falling }
+  opening = Trapezoid { left: crossing, right: after, bottom: falling, top: rising }
+  expect not closing.is_inside_out() and not opening.is_inside_out()
+  expect Trapezoid { ..closing, right: after }.is_inside_out()
+  expect Trapezoid { ..opening, left: before }.is_inside_out()
+  expect Trapezoid { ..closing, left: crossing, right: before }.is_inside_out()
+}

@@ -7,6 +7,10 @@ pub spec fn Ratio.equals(self, other: Ratio) -> Bool {
   @numerator * other.denominator == other.numerator * @denominator
 }
 
+pub spec fn Ratio.is_below(self, other: Ratio) -> Bool {
+  @numerator * other.denominator < other.numerator * @denominator
+}
+
 pub spec fn Ratio.plus(self, other: Ratio) -> Ratio {
   Ratio {
     numerator: @numerator * other.denominator + other.numerator * @denominator,

@@ -75,12 +75,19 @@ fn Sweep.take_leaving(edit self, point: Point, low: Int, high: Int) -> List<Bord
 // Ends the trapezoid below lane `upper` at `right`. Returns none if it has no area, or if it's
 // outside every ring.
 fn Sweep.cut_below(edit self, upper: Int, right: Coordinate) -> Trapezoid? {
-  if not 0 < upper < @lanes.size { return none }
+  claim if result is some(trapezoid) { not trapezoid.is_inside_out() }
+
+  if upper == 0 { return none }
 
   left = replace(edit @lanes[upper - 1].left, right)
-  if left == right or @lanes[upper - 1].windings.is_empty() { return none }
+  if left == right or upper == @lanes.size { return none }
   (bottom, top) = (@lanes[upper - 1].border.edge.line(), @lanes[upper].border.edge.line())
-  if bottom == top { none } else { Trapezoid { left, right, bottom, top } }
+  trapezoid = Trapezoid { left, right, bottom, top }
+
+  // Signed areas still add up if a crossing is missed, so only this would show it. The gaps between
+  // rings are checked too, since a gap that's inside out is an overlap.
+  if trapezoid.is_inside_out() { panic("the sweep has its edges out of order") }
+  if bottom == top or @lanes[upper - 1].windings.is_empty() { none } else { trapezoid }
 }
 
 // Two edges are neighbors just before they cross, so it's enough to look at each new pair.

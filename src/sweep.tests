@@ -84,3 +84,8 @@ test "a corner only cuts the trapezoids beside it" {
   slice(placed(rings, near => near), (_, _) => count += 1)
   expect count == 3
 }
+
+test "a gap begins where the edge above it does" {
+  expect_shoelace_areas(placed([[(0, -1), (-3, 1)], [(-1, 0), (0, 0)]], near => near))
+  expect_shoelace_areas(placed([[(-1, 0), (1, 0)], [(0, 2), (0, 1)]], near => near))
+}
