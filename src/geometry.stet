@@ -148,12 +148,23 @@ fn Line.is_below_at(self, other: Line, x: Coordinate) -> Bool {
   own.compare(others) < 0
 }
 
+// Nearly every product fits in an i128, which is much quicker than multiplying big integers.
+fn product(a: i128, b: i128, c: Int) -> Integer {
+  claim result.value() == a * b * c
+
+  if a.checked_mul(b) is some(part) and part.checked_mul(c) is some(whole) {
+    return Integer.from_i128(whole)
+  }
+
+  Integer.from_i128(a).mul(Integer.from_i128(b)).mul_int(c)
+}
+
 // Adds a multiple of the line's integral from 0 to x, which is x (rise x + 2 offset) / (2 run).
 fn Line.add_integral(self, edit area: Area, x: Coordinate, times: Int) {
   height = x.numerator * @rise + i128(2) * @offset * x.denominator
   area.add_fraction(
-    Integer.from_i128(x.numerator).mul(Integer.from_i128(height)).mul_int(times),
-    Integer.from_i128(i128(x.denominator) * x.denominator).mul_int(2 * @run).magnitude,
+    product(x.numerator, height, times),
+    product(x.denominator, x.denominator, 2 * @run).magnitude,
   )
 }
 

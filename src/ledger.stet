@@ -140,12 +140,11 @@ fn Section.new(patches: [Patch], scope: Scope, years: [Year]) -> Section {
 
   included = patches.filter(patch => scope.includes(patch.ground))
   prove identical(included[..], patches_in(patches, scope))
-  Section {
-    scope,
-    area: area_where(included, _ => true),
-    outside_gardens: Account(included.filter(patch => not patch.ground.is_garden), years),
-    gardens: Account(included.filter(patch => patch.ground.is_garden), years),
-  }
+  outside_gardens = Account(included.filter(patch => not patch.ground.is_garden), years)
+  gardens = Account(included.filter(patch => patch.ground.is_garden), years)
+  var total = copy outside_gardens.area
+  total.add(gardens.area)
+  Section { scope, area: total, outside_gardens, gardens }
 }
 
 // In every year, the twelve figures of a section add up to its area, in exact square meters.
