@@ -57,9 +57,13 @@ pub fn Area.add_fraction(edit self, numerator: Integer, denominator: Denominator
     @numerator(d) == (old self).numerator(d) + if d == denominator { numerator.value() } else { 0 }
   }
 
+  claim @value().equals((old self).value()
+    .plus(Ratio { numerator: numerator.value(), denominator: denominator.value() }))
+
   edit sum = @numerators.get_or_insert(denominator, Integer.from_int(0))
   sum = sum.add(numerator)
   if sum.is_zero() { _ = @numerators.swap_remove(denominator) }
+  proof one_more_term(old self, self, Term { key: denominator, value: numerator })
 }
 
 pub fn Area.add(edit self, other: Area) {

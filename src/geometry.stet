@@ -1,4 +1,6 @@
 // Exact points, edges and trapezoids. x grows to the right, which is east, and y grows upward.
+part proofs/geometry
+
 import big { Integer }
 import ./area { Area, Fraction }
 import ./ratio { Ratio }
@@ -159,12 +161,48 @@ fn product(a: i128, b: i128, c: Int) -> Integer {
   Integer.from_i128(a).mul(Integer.from_i128(b)).mul_int(c)
 }
 
-// Adds a multiple of the line's integral from 0 to x, which is x (rise x + 2 offset) / (2 run).
+// The line's integral from 0 to x, which is x (rise x + 2 offset) / (2 run).
+spec fn Line.integral(self, x: Coordinate) -> Ratio {
+  Ratio {
+    numerator: x.numerator * (@rise * x.numerator + 2 * @offset * x.denominator),
+    denominator: 2 * @run * x.denominator * x.denominator,
+  }
+}
+
 fn Line.add_integral(self, edit area: Area, x: Coordinate, times: Int) {
+  claim area.value().equals((old area).value().plus(@integral(x).times(times)))
+
   height = x.numerator * @rise + i128(2) * @offset * x.denominator
   area.add_fraction(
     product(x.numerator, height, times),
     product(x.denominator, x.denominator, 2 * @run).magnitude,
+  )
+}
+
+// The sum of the line's heights at two places.
+spec fn Line.heights(self, left: Coordinate, right: Coordinate) -> Ratio {
+  @y_at(left).plus(@y_at(right))
+}
+
+spec fn Line.area_under(self, left: Coordinate, right: Coordinate) -> Ratio {
+  ratio.half_product(right.value().minus(left.value()), @heights(left, right))
+}
+
+fn Line.add_area_under(self, edit area: Area, left: Coordinate, right: Coordinate, times: Int) {
+  claim area.value().equals((old area).value().plus(@area_under(left, right).times(times)))
+
+  @add_integral(edit area, right, times)
+  spec middle = area.value()
+  @add_integral(edit area, left, -times)
+  proof integrals_give_area(self, left, right)
+  proof ratio.adds_difference(
+    (old area).value(),
+    middle,
+    area.value(),
+    @integral(right),
+    @integral(left),
+    @area_under(left, right),
+    times,
   )
 }
 
@@ -183,11 +221,28 @@ pub fn Trapezoid.is_inside_out(self) -> Bool {
     or @top.is_below_at(@bottom, @right)
 }
 
+// This is the width times the mean of the two sides' heights.
+pub spec fn Trapezoid.area(self) -> Ratio {
+  heights = @top.heights(@left, @right).minus(@bottom.heights(@left, @right))
+  ratio.half_product(@right.value().minus(@left.value()), heights)
+}
+
 // Each corner adds its own fraction, so those of trapezoids that lie side by side cancel out, and
 // the sum stays short.
 pub fn Trapezoid.add_to(self, edit area: Area, times: Int = 1) {
-  @top.add_integral(edit area, @right, times)
-  @top.add_integral(edit area, @left, -times)
-  @bottom.add_integral(edit area, @right, -times)
-  @bottom.add_integral(edit area, @left, times)
+  claim area.value().equals((old area).value().plus(@area().times(times)))
+
+  @top.add_area_under(edit area, @left, @right, times)
+  spec middle = area.value()
+  @bottom.add_area_under(edit area, @left, @right, -times)
+  proof areas_under_give_area(self)
+  proof ratio.adds_difference(
+    (old area).value(),
+    middle,
+    area.value(),
+    @top.area_under(@left, @right),
+    @bottom.area_under(@left, @right),
+    @area(),
+    times,
+  )
 }

@@ -18,6 +18,16 @@ pub spec fn Ratio.plus(self, other: Ratio) -> Ratio {
   }
 }
 
+pub spec fn Ratio.times(self, factor: Int) -> Ratio {
+  Ratio { ..self, numerator: @numerator * factor }
+}
+
+pub spec fn Ratio.minus(self, other: Ratio) -> Ratio { @plus(other.times(-1)) }
+
+pub spec fn half_product(a: Ratio, b: Ratio) -> Ratio {
+  Ratio { numerator: a.numerator * b.numerator, denominator: 2 * a.denominator * b.denominator }
+}
+
 // `whole` is the nearest whole number, or the greater of two that are as near.
 pub spec fn Ratio.rounds_to(self, whole: Int) -> Bool {
   (2 * whole - 1) * @denominator <= 2 * @numerator < (2 * whole + 1) * @denominator
@@ -55,4 +65,38 @@ pub proof fn sums_join(a: [Ratio], b: [Ratio]) {
   earlier = b[..b.size - 1]
   sums_join(a, earlier)
   plus_regroups(sum(a), sum(earlier), last)
+}
+
+pub proof fn common_factor_cancels(long: Ratio, short: Ratio, factor: Int) {
+  require long.numerator == factor * short.numerator, long.denominator == factor * short.denominator
+  claim long.equals(short)
+}
+
+pub proof fn half_products_subtract(factor: Ratio, a: Ratio, b: Ratio) {
+  spec difference = half_product(factor, a).minus(half_product(factor, b))
+  claim difference.equals(half_product(factor, a.minus(b)))
+
+  common_factor_cancels(difference, half_product(factor, a.minus(b)), 2 * factor.denominator)
+}
+
+// Adding a multiple of `a`, and then taking away as many of `b`, adds as many of their difference.
+pub proof fn adds_difference(
+  start: Ratio,
+  middle: Ratio,
+  end: Ratio,
+  a: Ratio,
+  b: Ratio,
+  difference: Ratio,
+  times: Int,
+) {
+  require middle.equals(start.plus(a.times(times))), end.equals(middle.plus(b.times(-times)))
+  require a.minus(b).equals(difference)
+  claim end.equals(start.plus(difference.times(times)))
+
+  (gain, loss, net) = (a.times(times), b.times(-times), difference.times(times))
+  equals_add_to_equals(middle, loss, start.plus(gain), loss)
+  equals_is_transitive(end, middle.plus(loss), start.plus(gain).plus(loss))
+  plus_regroups(start, gain, loss)
+  equals_add_to_equals(start, gain.plus(loss), start, net)
+  equals_is_transitive(end, start.plus(gain.plus(loss)), start.plus(net))
 }

@@ -138,3 +138,19 @@ proof fn other_numerators_stay(terms: [Term], gone: Denominator, d: Denominator)
   claim numerator_in(terms_not_over(terms, gone), d)
     == if d == gone { 0 } else { numerator_in(terms, d) }
 }
+
+proof fn one_more_term(before: Area, after: Area, term: Term) {
+  require every d: Denominator {
+    after.numerator(d) == before.numerator(d) + numerator_in([term], d)
+  }
+
+  claim after.value().equals(before.value().plus(term_value(term)))
+
+  (had, has) = (before.numerators.entry_list(), after.numerators.entry_list())
+  prove every d: Denominator { numerator_in(has, d) == numerator_in(had + [term], d) } by {
+    terms_have_numerator(before, d)
+    terms_have_numerator(after, d)
+  }
+
+  numerators_decide_sum(has, had + [term])
+}
