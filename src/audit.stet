@@ -7,7 +7,8 @@ import big { Integer, Nat }
 import random
 import ./area { Area }
 import ./geometry { Ring, Trapezoid }
-import ./sweep { Winding }
+import ./sweep
+import ./windings { Windings }
 
 // Weights are drawn from so many that two sets of rings almost never weigh the same.
 const max_weight = 1 << 30
@@ -40,15 +41,15 @@ fn Audit.new(rings: [Ring]) -> Audit {
   audit
 }
 
-fn Audit.add(edit self, trapezoid: Trapezoid, windings: [Winding]) {
-  weight = windings.sum(winding => winding.turns * @weights[winding.ring])
+fn Audit.add(edit self, trapezoid: Trapezoid, windings: Windings) {
+  weight = windings.list.sum(winding => winding.turns * @weights[winding.ring])
   trapezoid.add_to(edit @balance, weight)
 }
 
 fn Audit.is_balanced(self) -> Bool { @balance.is_zero() }
 
 // Does what `sweep.slice` does, but only returns if the trapezoids add up to the rings.
-pub fn checked_slice<E>(rings: [Ring], visit: fn(Trapezoid, [Winding]) fails E) {
+pub fn checked_slice<E>(rings: [Ring], visit: fn(Trapezoid, Windings) fails E) {
   claim if succeeds { last Audit.is_balanced returned true } except [visit]
 
   var audit = Audit(rings)

@@ -1,7 +1,7 @@
 import ./geometry { max_meters }
 import ./shapes { box, ring }
 
-data Piece { trapezoid: Trapezoid, windings: List<Winding> }
+data Piece { trapezoid: Trapezoid, windings: Windings }
 
 // A territory, and two outlines in it that cross between whole meters. The second runs clockwise.
 fn sample() -> List<Ring> {

@@ -4,7 +4,7 @@ import ./area { Area }
 import ./audit
 import ./geometry { Ring, Trapezoid }
 import ./history { History, Year }
-import ./sweep { Winding }
+import ./windings { Windings }
 
 pub data Polygon { outer: Ring, holes: List<Ring> = [] }
 
@@ -63,11 +63,11 @@ fn rings_of(outlines: [Outline]) -> (List<Ring>, List<RingOwner>) {
 }
 
 // A polygon covers the ground if its outer ring is the only one of its rings to go around it.
-fn covering_outlines(windings: [Winding], owners: [RingOwner]) -> List<Size> {
+fn covering_outlines(windings: Windings, owners: [RingOwner]) -> List<Size> {
   var covering = List<Size>()
-  for at, winding in windings {
+  for at, winding in windings.list {
     owner = owners[winding.ring]
-    is_in_hole = windings.get(at + 1) is some(next) and owners[next.ring].outer == owner.outer
+    is_in_hole = windings.list.get(at + 1) is some(next) and owners[next.ring].outer == owner.outer
     if winding.ring == owner.outer and not is_in_hole { covering.push(owner.outline) }
   }
 

@@ -4,9 +4,7 @@
 // its line leaned a little. So a vertical edge needs no special case: it's just the steepest, and
 // the trapezoids beside it have no width.
 import ./geometry { Coordinate, Edge, Point, Ring, Trapezoid }
-
-// How many times a ring goes around some ground, counterclockwise. `ring` is an index.
-pub data Winding { ring: Size, turns: Int }
+import ./windings { Winding, Windings }
 
 // An edge of a ring, with the turns that are gained by crossing it upward.
 type Border { edge: Edge, gain: Winding }
@@ -14,8 +12,8 @@ type Border { edge: Edge, gain: Winding }
 // A border that the sweep line crosses, and the ground from there up to the next one.
 type Lane {
   border: Border,
-  windings: List<Winding>,  // These are in order of ring, and none is zero.
-  left: Coordinate,         // This is where the lane's unfinished trapezoid began.
+  windings: Windings,
+  left: Coordinate,  // This is where the lane's unfinished trapezoid began.
 }
 
 type Sweep {
@@ -36,13 +34,6 @@ fn borders_of(rings: [Ring]) -> List<Border> {
   }
 
   borders
-}
-
-fn add_turns(edit windings: List<Winding>, gain: Winding) {
-  at = windings.partition_point(winding => winding.ring < gain.ring)
-  if at == windings.size or windings[at].ring != gain.ring { return windings.insert(at, gain) }
-  windings[at].turns += gain.turns
-  if windings[at].turns == 0 { windings.remove(at) }
 }
 
 // Removes and returns the next point at which an edge starts, ends or crosses another.
@@ -87,7 +78,7 @@ fn Sweep.cut_below(edit self, upper: Int, right: Coordinate) -> Trapezoid? {
   // Signed areas still add up if a crossing is missed, so only this would show it. The gaps between
   // rings are checked too, since a gap that's inside out is an overlap.
   if trapezoid.is_inside_out() { panic("the sweep has its edges out of order") }
-  if bottom == top or @lanes[upper - 1].windings.is_empty() { none } else { trapezoid }
+  if bottom == top or @lanes[upper - 1].windings.list.is_empty() { none } else { trapezoid }
 }
 
 // Two edges are neighbors just before they cross, so it's enough to look at each new pair.
@@ -98,7 +89,7 @@ fn Sweep.look_for_crossing_below(edit self, upper: Int, reached: Point) {
   if reached.is_before(crossing) { @stops.push(crossing, Point.is_before) }
 }
 
-fn Sweep.pass<E>(edit self, point: Point, visit: fn(Trapezoid, [Winding]) fails E) {
+fn Sweep.pass<E>(edit self, point: Point, visit: fn(Trapezoid, Windings) fails E) {
   easting = point.easting()
   low = @lanes.partition_point(lane => lane.border.edge.side_of(point) > 0)
   high = @lanes.partition_point(lane => lane.border.edge.side_of(point) >= 0)
@@ -109,10 +100,10 @@ fn Sweep.pass<E>(edit self, point: Point, visit: fn(Trapezoid, [Winding]) fails 
   }
 
   leaving = @take_leaving(point, low, high)
-  var windings: List<Winding> = if low == 0 { [] } else { @lanes[low - 1].windings }
+  var windings = if low == 0 { Windings() } else { @lanes[low - 1].windings }
   var lanes = List<Lane>()
   for border in leaving {
-    add_turns(edit windings, border.gain)
+    windings.add(border.gain)
     lanes.push(Lane { border, windings, left: easting })
   }
 
@@ -123,7 +114,7 @@ fn Sweep.pass<E>(edit self, point: Point, visit: fn(Trapezoid, [Winding]) fails 
 
 // Visits trapezoids that cover, just once, all the ground that any ring goes around. Rings may
 // touch, overlap and cross each other and themselves.
-pub fn slice<E>(rings: [Ring], visit: fn(Trapezoid, [Winding]) fails E) {
+pub fn slice<E>(rings: [Ring], visit: fn(Trapezoid, Windings) fails E) {
   var sweep = Sweep { waiting: borders_of(rings) }
   sweep.waiting.sort_with((a, b) => b.edge.start < a.edge.start)
   while sweep.next_stop() is some(point) { sweep.pass(point, visit) }

@@ -20,7 +20,7 @@ fn expect_shoelace_areas(rings: [Ring]) {
   var areas = List.filled(rings.size, Area.zero())
   slice(rings, (trapezoid, windings) => {
     flipped = Trapezoid { ..trapezoid, bottom: trapezoid.top, top: trapezoid.bottom }
-    for winding in windings {
+    for winding in windings.list {
       signed = if winding.turns > 0 { trapezoid } else { flipped }
       for _ in 0..winding.turns.abs() { signed.add_to(edit areas[winding.ring]) }
     }
@@ -65,7 +65,7 @@ fn holds(trapezoid: Trapezoid, x: Int, y: Int) -> Bool {
 test "a point in any ring is in one trapezoid, which has its windings" (small: SmallRings) {
   rings = placed(small, near => near)
   var pieces = List<(Trapezoid, List<Winding>)>()
-  slice(rings, (trapezoid, windings) => pieces.push((trapezoid, copy windings)))
+  slice(rings, (trapezoid, windings) => pieces.push((trapezoid, copy windings.list)))
 
   for x in -2999..3000 by 500 {
     for y in -2989..3000 by 500 {
