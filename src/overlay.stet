@@ -2,9 +2,9 @@
 import unicode
 import ./area { Area }
 import ./audit
+import ./cover { RingTable }
 import ./geometry { Ring, Trapezoid }
 import ./history { History, Year }
-import ./windings { Windings }
 
 pub data Polygon { outer: Ring, holes: List<Ring> = [] }
 
@@ -45,35 +45,6 @@ pub data Overlay {
   unused_outlines: List<Size>,  // The indexes of those that cover nothing in the territory.
 }
 
-// Where a ring came from: the indexes of its outline, and of its polygon's outer ring.
-type RingOwner { outline: Size, outer: Size }
-
-// Lists every ring, with each polygon's holes directly after its outer ring.
-fn rings_of(outlines: [Outline]) -> (List<Ring>, List<RingOwner>) {
-  var rings = List<Ring>(), owners = List<RingOwner>()
-  for index, outline in outlines {
-    for polygon in outline.polygons {
-      owners.grow_by(1 + polygon.holes.size, RingOwner { outline: index, outer: rings.size })
-      rings.push(polygon.outer)
-      rings.extend(polygon.holes)
-    }
-  }
-
-  (rings, owners)
-}
-
-// A polygon covers the ground if its outer ring is the only one of its rings to go around it.
-fn covering_outlines(windings: Windings, owners: [RingOwner]) -> List<Size> {
-  var covering = List<Size>()
-  for at, winding in windings.list {
-    owner = owners[winding.ring]
-    is_in_hole = windings.list.get(at + 1) is some(next) and owners[next.ring].outer == owner.outer
-    if winding.ring == owner.outer and not is_in_hole { covering.push(owner.outline) }
-  }
-
-  covering
-}
-
 // The lists are sorted and have no repeats, so that ground with the same facts compares as equal.
 fn ground_under(outlines: [Outline], covering: [Size]) -> Ground {
   var ground = Ground {}
@@ -95,9 +66,9 @@ fn ground_under(outlines: [Outline], covering: [Size]) -> Ground {
 
 // Visits each trapezoid in the territory, with the indexes of the outlines that cover it.
 fn slice_territory<E>(outlines: [Outline], visit: fn(Trapezoid, [Size]) fails E) {
-  (rings, owners) = rings_of(outlines)
-  audit.checked_slice(rings, (trapezoid, windings) => {
-    covering = covering_outlines(windings, owners)
+  ring_table = RingTable(outlines)
+  audit.checked_slice(ring_table.rings, (trapezoid, windings) => {
+    covering = ring_table.covering_outlines(windings)
     if covering.any(index => outlines[index].role is :territory) { visit(trapezoid, covering) }
   })
 }

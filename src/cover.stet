@@ -1,0 +1,165 @@
+// Tells which outlines cover some ground, from the rings that go around it.
+import ./geometry { Ring }
+import ./overlay { Outline, Polygon }
+import ./windings { Windings }
+
+spec fn ring_count(polygons: [Polygon]) -> Int { polygons.sum(polygon => 1 + polygon.holes.size) }
+
+spec fn rings_before(outlines: [Outline], index: Int) -> Int {
+  require 0 <= index <= outlines.size
+
+  outlines[..index].sum(outline => ring_count(outline.polygons))
+}
+
+// Rings are numbered in the order that they're given, with a polygon's holes after its outer ring.
+spec fn outer_ring(outlines: [Outline], index: Int, part: Int) -> Int {
+  opaque
+
+  require 0 <= index < outlines.size, 0 <= part <= outlines[index].polygons.size
+  claim result >= 0
+
+  rings_before(outlines, index) + ring_count(outlines[index].polygons[..part])
+}
+
+// A polygon covers the ground if its outer ring is the only one of its rings to go around it.
+spec fn polygon_covers(polygon: Polygon, outer: Int, windings: Windings) -> Bool {
+  windings.has(outer)
+    and every hole in outer + 1..=outer + polygon.holes.size { not windings.has(hole) }
+}
+
+pub spec fn covers(outlines: [Outline], index: Int, windings: Windings) -> Bool {
+  0 <= index < outlines.size and any part, polygon in outlines[index].polygons {
+    polygon_covers(polygon, outer_ring(outlines, index, part), windings)
+  }
+}
+
+// Where a ring came from: the indexes of its outline, its polygon there, and that one's outer ring.
+type RingOwner { outline: Size, part: Size, outer: Size }
+
+// The polygon's rings are at their numbers, and it's their owner.
+spec fn is_listed(
+  outlines: [Outline],
+  index: Int,
+  part: Int,
+  rings: [Ring],
+  owners: [RingOwner],
+) -> Bool {
+  require 0 <= index < outlines.size, 0 <= part < outlines[index].polygons.size
+
+  polygon = outlines[index].polygons[part]
+  outer = outer_ring(outlines, index, part)
+  outer + polygon.holes.size < min(rings.size, owners.size)
+    and rings[outer] == polygon.outer
+    and rings[outer + 1..=outer + polygon.holes.size] == polygon.holes
+    and every ring in outer..=outer + polygon.holes.size {
+      owners[ring].outline == index and owners[ring].part == part and owners[ring].outer == outer
+    }
+}
+
+// Each ring is one of its owner's.
+spec fn are_owners(outlines: [Outline], owners: [RingOwner]) -> Bool {
+  every ring, owner in owners {
+    owner.outline < outlines.size
+      and owner.part < outlines[owner.outline].polygons.size
+      and owner.outer == outer_ring(outlines, owner.outline, owner.part)
+      and 0 <= ring - owner.outer <= outlines[owner.outline].polygons[owner.part].holes.size
+  }
+}
+
+pub type RingTable {
+  pub readonly outlines: [Outline],
+  pub readonly rings: List<Ring>,
+  owners: List<RingOwner>,
+}
+  // It has every ring of every outline, and no others.
+  claim every index, outline in @outlines {
+    every part in 0..outline.polygons.size { is_listed(@outlines, index, part, @rings, @owners) }
+  }
+  claim @rings.size == @owners.size and are_owners(@outlines, @owners)
+
+pub fn RingTable.new(outlines: [Outline]) -> RingTable {
+  claim result.outlines == outlines
+
+  var rings = List<Ring>(), owners = List<RingOwner>()
+  for index, outline in outlines {
+    invariant rings.size == owners.size and rings.size == rings_before(outlines, index)
+    invariant are_owners(outlines, owners) and are_listed_up_to(outlines, index, 0, rings, owners)
+
+    for part, polygon in outline.polygons {
+      invariant rings.size == owners.size and rings.size == outer_ring(outlines, index, part)
+      invariant are_owners(outlines, owners)
+        and are_listed_up_to(outlines, index, part, rings, owners)
+
+      owners.grow_by(1 + polygon.holes.size, RingOwner { outline: index, part, outer: rings.size })
+      rings.push(polygon.outer)
+      rings.extend(polygon.holes)
+    }
+  }
+
+  RingTable { outlines, rings, owners }
+}
+
+spec fn are_listed_up_to(
+  outlines: [Outline],
+  next: Int,
+  next_part: Int,
+  rings: [Ring],
+  owners: [RingOwner],
+) -> Bool {
+  every index, outline in outlines {
+    every part in 0..outline.polygons.size {
+      if index < next or (index == next and part < next_part) {
+        is_listed(outlines, index, part, rings, owners)
+      }
+    }
+  }
+}
+
+// Returns the outlines' indexes, perhaps with repeats.
+pub fn RingTable.covering_outlines(self, windings: Windings) -> List<Size> {
+  claim every index: Size { result.has(index) == covers(@outlines, index, windings) }
+
+  var covering = List<Size>()
+  for at, winding in windings.list {
+    invariant every index in covering { covers(@outlines, index, windings) }
+    invariant every earlier in 0..at {
+      ring = windings.list[earlier].ring
+      ring < @owners.size
+        and (not @is_covering(ring, windings) or covering.has(@owners[ring].outline))
+    }
+
+    if @is_covering_at(at, windings) { covering.push(@owners[winding.ring].outline) }
+  }
+
+  covering
+}
+
+// The ring is the outer one of a polygon that covers the ground.
+spec fn RingTable.is_covering(self, ring: Size, windings: Windings) -> Bool {
+  owner = @owners.get(ring) else return false
+  ring == owner.outer
+    and polygon_covers(@outlines[owner.outline].polygons[owner.part], ring, windings)
+}
+
+// The windings are in order of ring, so if any of a polygon's holes is there, one comes next.
+fn RingTable.is_covering_at(self, at: Size, windings: Windings) -> Bool {
+  require at < windings.list.size
+  claim windings.list[at].ring < @owners.size
+  claim result == @is_covering(windings.list[at].ring, windings)
+
+  ring = windings.list[at].ring
+  is_in_hole = windings.list.get(at + 1) is some(next) and @owners[next.ring].outer == ring
+  proof rings_of_polygon(self, ring)
+  prove if windings.list.get(at + 1) is some(next) { next.ring > ring and windings.has(next.ring) }
+  @owners[ring].outer == ring and not is_in_hole
+}
+
+// The rings that share an outer ring are just that one and its polygon's holes.
+proof fn rings_of_polygon(listed: RingTable, outer: Size) {
+  claim if listed.owners.get(outer) is some(owner) and owner.outer == outer {
+    holes = listed.outlines[owner.outline].polygons[owner.part].holes
+    outer + holes.size < listed.owners.size and every ring, other in listed.owners {
+      (other.outer == outer) == (outer <= ring <= outer + holes.size)
+    }
+  }
+}
