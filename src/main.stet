@@ -2,10 +2,15 @@
 import cli
 import io
 import system
+import ./audit
 import ./geojson { Layer }
 import ./ledger
 import ./overlay { Outline, Overlay }
 import ./report
+import ./sweep
+
+// The sweep isn't proved, so nothing may run it without the audit.
+claim never uses sweep.slice except [audit.checked_slice]
 
 // Prints first-time clearing, repeat clearing and regrowth, by year and by named area.
 // Each file is GeoJSON in whole meters. Repeat an option to give it several files.

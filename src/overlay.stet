@@ -5,6 +5,8 @@ import ./audit
 import ./cover { RingTable }
 import ./geometry { Ring, Trapezoid }
 import ./history { History, Year }
+import ./windings { Windings }
+import ./ratio
 
 pub data Polygon { outer: Ring, holes: List<Ring> = [] }
 
@@ -45,10 +47,33 @@ pub data Overlay {
   unused_outlines: List<Size>,  // The indexes of those that cover nothing in the territory.
 }
 
+// Whether the ground has what an outline in this role says of it.
+spec fn Ground.records(self, role: Role) -> Bool {
+  match role {
+    :territory => true
+    :garden => @is_garden
+    :named_area(name) => @named_areas.has(name)
+    :clearing(year) => @history.cleared.has(year)
+    :regrowth(year) => @history.regrown.has(year)
+  }
+}
+
+spec fn has_role(outlines: [Outline], indexes: [Size], role: Role) -> Bool {
+  any index in indexes { index < outlines.size and outlines[index].role == role }
+}
+
 // The lists are sorted and have no repeats, so that ground with the same facts compares as equal.
 fn ground_under(outlines: [Outline], covering: [Size]) -> Ground {
+  claim every role: Role {
+    result.records(role) == (role is :territory or has_role(outlines, covering, role))
+  }
+
   var ground = Ground {}
-  for index in covering {
+  for at, index in covering {
+    invariant every role: Role {
+      ground.records(role) == (role is :territory or has_role(outlines, covering[..at], role))
+    }
+
     match outlines[index].role {
       :territory => {}
       :garden => ground.is_garden = true
@@ -64,19 +89,50 @@ fn ground_under(outlines: [Outline], covering: [Size]) -> Ground {
   ground
 }
 
-// Visits each trapezoid in the territory, with the indexes of the outlines that cover it.
-fn slice_territory<E>(outlines: [Outline], visit: fn(Trapezoid, [Size]) fails E) {
+// The indexes of the outlines that cover some ground in the territory, and what they say of it.
+data Coverage { outlines: List<Size>, ground: Ground }
+
+spec fn is_covered_as(role: Role, outlines: [Outline], windings: Windings) -> Bool {
+  any index, outline in outlines {
+    outline.role == role and cover.covers(outlines, index, windings)
+  }
+}
+
+fn coverage_of(ring_table: RingTable, windings: Windings) -> Coverage? {
+  spec given = ring_table.outlines
+
+  // Ground is left out just when it's outside the territory.
+  claim (result is not none) == is_covered_as(:territory, given, windings)
+
+  // It has the years, names and gardens of all the outlines that cover it, and of no others.
+  claim if result is some(found) {
+    every role: Role {
+      found.ground.records(role) == is_covered_as(role, given, windings)
+    }
+  }
+
+  claim if result is some(found) {
+    every index: Size {
+      found.outlines.has(index) == cover.covers(given, index, windings)
+    }
+  }
+
+  covering = ring_table.covering_outlines(windings)
+  if not covering.any(index => ring_table.outlines[index].role is :territory) { return none }
+  ground = ground_under(ring_table.outlines, covering)
+  Coverage { outlines: covering, ground }
+}
+
+// Visits each trapezoid in the territory.
+fn slice_territory<E>(outlines: [Outline], visit: fn(Trapezoid, Coverage) fails E) {
   ring_table = RingTable(outlines)
   audit.checked_slice(ring_table.rings, (trapezoid, windings) => {
-    covering = ring_table.covering_outlines(windings)
-    if covering.any(index => outlines[index].role is :territory) { visit(trapezoid, covering) }
+    if coverage_of(ring_table, windings) is some(coverage) { visit(trapezoid, coverage) }
   })
 }
 
 pub fn each_trapezoid<E>(outlines: [Outline], visit: fn(Trapezoid, Ground) fails E) {
-  slice_territory(outlines, (trapezoid, covering) => {
-    visit(trapezoid, ground_under(outlines, covering))
-  })
+  slice_territory(outlines, (trapezoid, coverage) => visit(trapezoid, coverage.ground))
 }
 
 // Measures the territory from its boundary alone.
@@ -87,25 +143,58 @@ pub fn territory_area(outlines: [Outline]) -> Area {
   area
 }
 
+// The trapezoid counts once, in the patch for its own ground, however many outlines cover it.
+fn add_to_patch(edit areas: Map<Ground, Area>, ground: Ground, trapezoid: Trapezoid) {
+  claim areas.get(ground) is some(now)
+    and now.value().equals(
+      if (old areas).get(ground) is some(was) {
+        was.value().plus(trapezoid.area())
+      } else {
+        trapezoid.area()
+      }
+    )
+  claim every other: Ground {
+    other == ground or identical(areas.get(other), (old areas).get(other))
+  }
+
+  edit area = areas.get_or_insert(ground, Area.zero())
+  trapezoid.add_to(edit area)
+}
+
+// The sweep isn't proved, so make sure that it neither lost ground nor made any up.
+fn check_total(patches: [Patch], territory: Area) {
+  claim area.total_value(patches.map(patch => patch.area)).equals(territory.value())
+
+  var total = Area.zero()
+  for patch in patches { total.add(patch.area) }
+  exact = total.exact()
+  if exact != territory.exact() { panic("the patches don't add up to the territory") }
+
+  spec parts = patches.map(patch => patch.area)
+  proof area.values_add_up(parts, total)
+  proof ratio.equals_is_transitive(total.value(), exact.value(), territory.value())
+  proof ratio.equals_is_transitive(area.total_value(parts), total.value(), territory.value())
+}
+
 pub fn Overlay.new(outlines: [Outline]) -> Overlay {
-  var areas = Map<Ground, Area>(), total = Area.zero()
+  // This holds because it's checked on every call.
+  claim area.total_value(result.patches.map(patch => patch.area))
+    .equals(territory_area(outlines).value())
+
+  var areas = Map<Ground, Area>()
   var is_used = List.filled(outlines.size, false)
-  slice_territory(outlines, (trapezoid, covering) => {
-    for index in covering { is_used[index] = true }
-    edit area = areas.get_or_insert(ground_under(outlines, covering), Area.zero())
-    trapezoid.add_to(edit area)
+  slice_territory(outlines, (trapezoid, coverage) => {
+    for index in coverage.outlines { is_used[index] = true }
+    add_to_patch(edit areas, coverage.ground, trapezoid)
   })
 
-  // The sweep isn't proved, so make sure that it neither lost ground nor made any up.
-  for _, area in areas { total.add(area) }
-  if total.exact() != territory_area(outlines).exact() {
-    panic("the patches don't add up to the territory")
-  }
+  patches = areas.map((ground, area) => Patch { ground, area })
+  check_total(patches, territory_area(outlines))
 
   var unused_outlines = List<Size>()
   for index, used in is_used {
     if not used { unused_outlines.push(index) }
   }
 
-  Overlay { patches: areas.map((ground, area) => Patch { ground, area }), unused_outlines }
+  Overlay { patches, unused_outlines }
 }
