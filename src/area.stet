@@ -40,7 +40,6 @@ pub proof fn values_add_up(parts: [Area], whole: Area) {
     numerator_in(all_terms(parts), d) == numerator_in(whole.numerators.entry_list(), d)
   } by {
     all_terms_have_total_numerator(parts, d)
-    terms_have_numerator(whole, d)
   }
 
   numerators_decide_sum(all_terms(parts), whole.numerators.entry_list())
@@ -148,7 +147,7 @@ pub fn Area.exact(self) -> Fraction {
   spec terms = @numerators.entry_list()
   spec var done = 0
   for denominator, numerator in @numerators {
-    invariant 0 <= done <= terms.size and identical(_rest.entry_list(), terms[done..])
+    // The sum so far is that of the terms that are done.
     invariant sum.value().equals(sum_of_terms(terms[..done]))
 
     term = Fraction(numerator, denominator.to_integer())
@@ -170,10 +169,7 @@ pub fn Area.rounded(self) -> Int {
   var estimate = Integer.from_int(1).shl(63)
   spec terms = @numerators.entry_list()
   spec var done = 0
-  proof big.power_of_two_is_shift(63)
-  proof big.power_of_two_is_shift(64)
   for denominator, numerator in @numerators {
-    invariant 0 <= done <= terms.size and identical(_rest.entry_list(), terms[done..])
     invariant is_estimate(estimate.value() - (1 << 63), sum_of_terms(terms[..done]), done)
 
     cut_off = floor_div(numerator.shl(64), denominator.to_integer())

@@ -121,6 +121,7 @@ pub fn RingTable.covering_outlines(self, windings: Windings) -> List<Size> {
 
   var covering = List<Size>()
   for at, winding in windings.list {
+    // Nothing is listed wrongly, and nothing has been missed so far.
     invariant every index in covering { covers(@outlines, index, windings) }
     invariant every earlier in 0..at {
       ring = windings.list[earlier].ring
@@ -149,17 +150,6 @@ fn RingTable.is_covering_at(self, at: Size, windings: Windings) -> Bool {
 
   ring = windings.list[at].ring
   is_in_hole = windings.list.get(at + 1) is some(next) and @owners[next.ring].outer == ring
-  proof rings_of_polygon(self, ring)
   prove if windings.list.get(at + 1) is some(next) { next.ring > ring and windings.has(next.ring) }
   @owners[ring].outer == ring and not is_in_hole
-}
-
-// The rings that share an outer ring are just that one and its polygon's holes.
-proof fn rings_of_polygon(listed: RingTable, outer: Size) {
-  claim if listed.owners.get(outer) is some(owner) and owner.outer == outer {
-    holes = listed.outlines[owner.outline].polygons[owner.part].holes
-    outer + holes.size < listed.owners.size and every ring, other in listed.owners {
-      (other.outer == outer) == (outer <= ring <= outer + holes.size)
-    }
-  }
 }

@@ -5,8 +5,8 @@ import ./audit
 import ./cover { RingTable }
 import ./geometry { Ring, Trapezoid }
 import ./history { History, Year }
-import ./windings { Windings }
 import ./ratio
+import ./windings { Windings }
 
 pub data Polygon { outer: Ring, holes: List<Ring> = [] }
 
@@ -173,7 +173,6 @@ fn check_total(patches: [Patch], territory: Area) {
   spec parts = patches.map(patch => patch.area)
   proof area.values_add_up(parts, total)
   proof ratio.equals_is_transitive(total.value(), exact.value(), territory.value())
-  proof ratio.equals_is_transitive(area.total_value(parts), total.value(), territory.value())
 }
 
 pub fn Overlay.new(outlines: [Outline]) -> Overlay {

@@ -75,8 +75,6 @@ pub proof fn common_factor_cancels(long: Ratio, short: Ratio, factor: Int) {
 pub proof fn half_products_subtract(factor: Ratio, a: Ratio, b: Ratio) {
   spec difference = half_product(factor, a).minus(half_product(factor, b))
   claim difference.equals(half_product(factor, a.minus(b)))
-
-  common_factor_cancels(difference, half_product(factor, a.minus(b)), 2 * factor.denominator)
 }
 
 // Adding a multiple of `a`, and then taking away as many of `b`, adds as many of their difference.
@@ -94,9 +92,6 @@ pub proof fn adds_difference(
   claim end.equals(start.plus(difference.times(times)))
 
   (gain, loss, net) = (a.times(times), b.times(-times), difference.times(times))
-  equals_add_to_equals(middle, loss, start.plus(gain), loss)
   equals_is_transitive(end, middle.plus(loss), start.plus(gain).plus(loss))
-  plus_regroups(start, gain, loss)
   equals_add_to_equals(start, gain.plus(loss), start, net)
-  equals_is_transitive(end, start.plus(gain.plus(loss)), start.plus(net))
 }

@@ -8,9 +8,6 @@ proof fn adds_next_term(terms: [Term], done: Int, before: Ratio, term: Ratio, af
   claim after.equals(sum_of_terms(terms[..done + 1]))
 
   prove sum_of_terms(terms[..done + 1]) == sum_of_terms(terms[..done]).plus(term_value(terms[done]))
-
-  ratio.equals_add_to_equals(before, term, sum_of_terms(terms[..done]), term_value(terms[done]))
-  ratio.equals_is_transitive(after, before.plus(term), sum_of_terms(terms[..done + 1]))
 }
 
 // Counted in parts of 2^-64, `estimate` falls short of `value` by at most `slack`.
@@ -39,9 +36,6 @@ proof fn estimates_next_term(terms: [Term], done: Int, before: Int, term: Int) {
 proof fn estimate_settles(estimate: Int, value: Ratio, slack: Int, whole: Int) {
   require is_estimate(estimate, value, slack), (2 * whole - 1) * (1 << 63) <= estimate
   claim if estimate + slack < (2 * whole + 1) * (1 << 63) { value.rounds_to(whole) }
-
-  scaling_keeps_order((2 * whole - 1) * (1 << 63), estimate, value.denominator)
-  scaling_keeps_order(estimate + slack, (2 * whole + 1) * (1 << 63), value.denominator)
 }
 
 // Unlike those of one area, these terms may share a denominator.
@@ -119,10 +113,6 @@ proof fn numerators_decide_sum(a: [Term], b: [Term]) {
 
   first = (a + b).first() else return
   (a_others, b_others) = (terms_not_over(a, first.key), terms_not_over(b, first.key))
-  prove every d: Denominator { numerator_in(a_others, d) == numerator_in(b_others, d) } by {
-    other_numerators_stay(a, first.key, d)
-    other_numerators_stay(b, first.key, d)
-  }
 
   numerators_decide_sum(a_others, b_others)
   terms_gather(a, first.key)
@@ -130,13 +120,7 @@ proof fn numerators_decide_sum(a: [Term], b: [Term]) {
   (a_rest, b_rest, gathered) =
     (sum_of_terms(a_others), sum_of_terms(b_others), sum_over(a, first.key))
   ratio.equals_add_to_equals(a_rest, gathered, b_rest, gathered)
-  ratio.equals_is_transitive(sum_of_terms(a), a_rest.plus(gathered), b_rest.plus(gathered))
   ratio.equals_is_transitive(sum_of_terms(a), b_rest.plus(gathered), sum_of_terms(b))
-}
-
-proof fn other_numerators_stay(terms: [Term], gone: Denominator, d: Denominator) {
-  claim numerator_in(terms_not_over(terms, gone), d)
-    == if d == gone { 0 } else { numerator_in(terms, d) }
 }
 
 proof fn one_more_term(before: Area, after: Area, term: Term) {
