@@ -49,8 +49,9 @@ def goes_around(ring, x, y):
     turns = 0
     for (x1, y1), (x2, y2) in sides(ring):
         side = (x2 - x1) * (y - y1 * scale) - (y2 - y1) * (x - x1 * scale)
-        turns += x1 * scale < x < x2 * scale and side > 0
-        turns -= x2 * scale < x < x1 * scale and side < 0
+        # A side has its western end only, so that a corner due south of the point counts once.
+        turns += x1 * scale <= x < x2 * scale and side > 0
+        turns -= x2 * scale <= x < x1 * scale and side < 0
     return turns != 0
 
 
@@ -199,7 +200,8 @@ def check_trapezoids(layers):
     return total
 
 
-for seed, reach in enumerate([2, 3, 5, 1000, 100_000_000] * 4):
+# In the last two maps, a corner is due south of a trapezoid's middle.
+for seed, reach in [*enumerate([2, 3, 5, 1000, 100_000_000] * 4), (20, 2), (32, 5)]:
     layers = random_layers(random.Random(seed), reach)
     printed = Counter()
     output = run(layers, "--csv", "--exact")
