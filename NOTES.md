@@ -23,5 +23,7 @@
 - Features with one name are one named area, even if they differ in case, in spaces at the ends or in how an accent was typed. The first spelling is printed, and areas come in the order that they were given.
 - A name can't be blank or have control characters.
 - If there are named areas, a last section has the ground that's in none of them.
+- Regrowth that's reported again, on ground that's still regrowing, isn't counted again and gets no warning.
+- `--trapezoids` sorts a trapezoid's named areas, and puts "; " between them.
 - Half a square meter is rounded up.
 - CSV begins with a byte-order mark, and a cell that a spreadsheet might run as a formula, such as a negative fraction, begins with an apostrophe.

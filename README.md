@@ -29,7 +29,7 @@ Each figure is rounded to the nearest square meter, so a row's printed figures m
 |-|-|
 | `--exact` | exact square meters, such as `10833 1/3`. On a large map the fractions are very long |
 | `--csv` | the ledger for a spreadsheet, with or without `--exact` |
-| `--trapezoids` | CSV of each trapezoid, in place of the ledger: the x of its two sides, the y of its four corners, and its history |
+| `--trapezoids` | CSV of each trapezoid, in place of the ledger: the x of its two sides, the y of its four corners, its account, its named areas and its history |
 
 ## Input
 
@@ -46,11 +46,33 @@ Warnings on standard error tell of outlines that cover no ground in the territor
 - It's a first clearing in the year of its earliest clearing report, and in no other.
 - A later clearing report counts just when regrowth was reported in a year between it and the clearing report before it.
 - It counts as regrowth just when it lay cleared, and is reported as regrown but not as cleared.
+- The history that's worked out for `--trapezoids` has each change that counts, once and in order of year.
 
-**Proved,** for the ledger's exact figures, given the patches:
-- Each yearly figure is the sum of just the patches in its category, with gardens apart from the rest.
-- In every year, the categories add up to the area of all the patches, in the whole territory and in each named area.
+**Proved,** for a trapezoid, given its shape and which rings go around it:
+- It's left out just when no polygon of the territory covers it. A hole only takes ground from its own polygon.
+- It has the clearing years, regrowth years, names and gardens of all the outlines that cover it, and of no others.
+- Adding it to a patch adds exactly its width times its mean height, and changes no other patch.
 
-**Checked on every run:** the patches add up exactly to the territory's area, as measured from its boundary alone. If they didn't, the program would stop and print no ledger.
+**Proved,** for the ledger, given the outlines and the patches:
+- The whole territory comes first. If there are named areas, each follows once, in the order given, and then the ground outside them.
+- Each account has one row for each year with a report, from the earliest, and no others.
+- Each yearly figure is the sum of just the patches in its section and category, with gardens apart from the rest. A category's total is the sum of its yearly figures.
+- In every year, the categories add up exactly to the area of the section's patches.
+- Ground that's reported as regrown is counted, or was regrowing already, or is in just one of the two figures of regrowth that's set aside.
+- An exact figure is its area's true value, and a rounded one is the nearest square meter, with a half rounded up. Only an area of exactly zero is taken for none.
 
-**Only tested:** slicing the map into trapezoids, measuring them, and finding the outlines that cover each, which is what keeps overlaps and outside ground from being counted. So are reading the files, listing the years and areas, the Total row, rounding and printing. The tests compare exact results with two independent models, and run a territory of 6,500 outlines and 350,000 corners, which takes about 5 seconds and 400 MB. Eight times as many outlines take about 2 minutes and 3 GB.
+The proofs are about runs that finish, and don't rule out a crash. They stop short of the sweep, which slices the map and finds the rings around each trapezoid.
+
+**Checked on every run.** If one of these failed, the program would stop and print no ledger:
+- No trapezoid, and no gap between outlines, is inside out, as one would be if the sweep missed a crossing.
+- The trapezoids add up to the areas of the rings around them, as measured from the rings' corners without the sweep. This is one exact sum, in which each ring has its own weight, so ground that's given to the wrong outlines upsets it. Mistakes that cancel, such as two equal pieces that trade places, would pass.
+- The patches add up exactly to the territory's area, as found by sweeping its boundary alone.
+- Reducing a fraction leaves no remainder. The proof of the exact figures rests on this.
+
+**Only tested:**
+- The sweep, and the sum that checks it.
+- The loop that hands each trapezoid to its patch, and the command that joins the proved parts.
+- Reading the files, matching the spellings of a name, and listing the outlines that miss the territory.
+- That fractions are in their lowest terms, and all the printing: the tables, both kinds of CSV and the warnings.
+
+The tests compare exact results with two independent models, and one of those also works out the tables, the warnings and each trapezoid's account, names and history. They run a territory of 6,500 outlines and 350,000 corners, which takes about 5 seconds and 400 MB. Eight times as many outlines take about 2 minutes and 3 GB.
