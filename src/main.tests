@@ -131,6 +131,16 @@ test "--trapezoids tells gardens apart, and names each of a trapezoid's areas" w
   })
 }
 
+test "both kinds of CSV keep a spreadsheet from changing an area's name" with scenarios {
+  with_tool(() => {
+    for name in ["007", "3-4", "1/2", "1E5", "true"] {
+      write_file("a", areas.replace("Upper River", name))
+      expect run_command("{every_layer} --csv").stdout.contains("'{name}")
+      expect run_command("{every_layer} --trapezoids").stdout.contains("'{name}")
+    }
+  })
+}
+
 fn failure(exit_code: u8, message: Str) -> CommandResult {
   CommandResult { exit_code, stderr: "forest-ledger: {message}\n" }
 }
