@@ -106,7 +106,9 @@ pub fn spreadsheet(sections: [Section], unit: Unit) -> Text {
 pub fn print_trapezoids<E>(outlines: [Outline], print: fn([u8]) fails E) {
   print(byte_order_mark)
   print("west,east,southwest,southeast,northwest,northeast,account,named_areas,history\n")
-  var writer = csv.Writer.for_people(',', line_ending: :lf)
+  var formats = List.filled(6, csv.ColumnFormat.general)  // The coordinates come before the words.
+  formats.grow_by(3, :words)
+  var writer = csv.Writer.for_people(',', formats, line_ending: :lf)
   overlay.each_trapezoid(outlines, (trapezoid, ground) => {
     sides = [trapezoid.left, trapezoid.right]
     for side in sides { writer.write_cell(side.fraction().text()) }
