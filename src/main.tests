@@ -131,6 +131,16 @@ test "--trapezoids tells gardens apart, and names each of a trapezoid's areas" w
   })
 }
 
+test "--trapezoids tells a name with a semicolon from two names" with scenarios {
+  with_tool(() => {
+    write_file("one", areas.replace("Upper River", "Lake; Village"))
+    write_file("lake", areas.replace("Upper River", "Lake"))
+    write_file("village", areas.replace("Upper River", "Village"))
+    expect run_command("--territory t --areas one --trapezoids").stdout
+      != run_command("--territory t --areas lake --areas village --trapezoids").stdout
+  })
+}
+
 test "both kinds of CSV keep a spreadsheet from changing an area's name" with scenarios {
   with_tool(() => {
     for name in ["007", "3-4", "1/2", "1E5", "true"] {
