@@ -24,6 +24,6 @@
 - A name can't be blank or have control characters.
 - If there are named areas, a last section has the ground that's in none of them.
 - Regrowth that's reported again, on ground that's still regrowing, isn't counted again and gets no warning.
-- `--trapezoids` sorts a trapezoid's named areas, and puts "; " between them.
+- `--trapezoids` sorts a trapezoid's named areas, and puts "; " between them. A name with a semicolon or a double quote is put in double quotes, and its own are doubled.
 - Half a square meter is rounded up.
-- CSV begins with a byte-order mark, and a cell that a spreadsheet might run as a formula, such as a negative fraction, begins with an apostrophe.
+- CSV begins with a byte-order mark, and a cell that a spreadsheet might run as a formula, such as a negative fraction, begins with an apostrophe. So does a name that it would change, such as 007.

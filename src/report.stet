@@ -102,6 +102,11 @@ pub fn spreadsheet(sections: [Section], unit: Unit) -> Text {
   "{byte_order_mark}{writer.take_text()}"
 }
 
+// Semicolons separate a trapezoid's names, so one that could be misread is quoted as in CSV.
+fn list_item(name: Str) -> Text {
+  if name.has(';') or name.has('"') { `"` + name.replace(`"`, `""`) + `"` } else { name }
+}
+
 // Writes CSV, with a row for each trapezoid. There may be millions, so they're printed one by one.
 pub fn print_trapezoids<E>(outlines: [Outline], print: fn([u8]) fails E) {
   print(byte_order_mark)
@@ -118,7 +123,7 @@ pub fn print_trapezoids<E>(outlines: [Outline], print: fn([u8]) fails E) {
 
     changes = ground.history.changes().map(((year, category)) => "{year} {category.name}")
     writer.write_cell(if ground.is_garden { "gardens" } else { "outside_gardens" })
-    writer.write_cell(ground.named_areas.join("; "))
+    writer.write_cell(ground.named_areas.map(name => list_item(name)).join("; "))
     writer.write_cell(changes.join("; "))
     writer.end_row()
     print(writer.take_text())

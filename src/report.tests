@@ -32,3 +32,8 @@ test "a trapezoid's named areas read back as they were given" (drawn: List<List<
   names = drawn.map(symbols => spelled(symbols)).filter(name => not name.is_empty())
   expect listed_names(names) == Set.of(names).keys().sorted()
 }
+
+test "names with quotes and semicolons read back" {
+  names: List<Text> = [`"`, `"Lake`, "Lake; Village", `Village"`]
+  expect listed_names(names) == names
+}
