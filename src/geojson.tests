@@ -61,6 +61,11 @@ test "a report needs a year, and a named area a name" {
     == "properties.name can't have control characters"
 }
 
+test "a name that shows nothing is blank" {
+  expect refusal(feature(`{"name":"\u200b \ufeff"}`, "[{triangle}]"), :named_areas)
+    == "properties.name can't be blank"
+}
+
 test "damaged input is read or refused, and never panics" (position: u8, byte: u8?, layer: Layer) {
   var source = feature(`{"name":"A","year":2020}`, "[{triangle}]").into_bytes()
   at = Int(position) % source.size

@@ -109,6 +109,17 @@ test "two spellings of a name are one area" with scenarios {
   })
 }
 
+test "a name that was pasted with an unseen character is still the same area" with scenarios {
+  with_tool(() => {
+    for pasted in ["Upper\u{a0}River", "Upper River\u{200b}", "\u{feff}Upper River"] {
+      write_file("b", areas.replace("Upper River", pasted).replace("[0, ", "[1500, "))
+      lines = run_command("--territory t --areas a --areas b").stdout.lines().map(line => "{line}")
+      expect lines.filter(line => line.contains("Area:"))
+        == ["== Area: Upper River (150.0000 ha) =="]
+    }
+  })
+}
+
 test "--trapezoids prints each one's corners and history" with scenarios {
   with_tool(() => {
     expect run_command("{every_layer} --trapezoids").stdout
