@@ -66,6 +66,30 @@ test "a name that shows nothing is blank" {
     == "properties.name can't be blank"
 }
 
+fn count_areas(names: [Text]) -> Int {
+  var outlines = names.map(name => outline(:named_area(name), []))
+  overlay.unify_names(edit outlines)
+  Set.of(outlines.map(found => found.role)).size
+}
+
+test "no space or invisible character in Unicode makes a name, or tells two apart" {
+  for code in 0..=0x10ffff {
+    unseen = Char.of(u32(code)) else continue
+    if not unseen.is_space() and not unicode.is_default_ignorable(unseen) { continue }
+
+    properties = json.object().put("name", "{unseen}").finish()
+    expect refusal(feature(properties, "[{triangle}]"), :named_areas)
+      == "properties.name can't be blank"
+    expect count_areas(["Rio Azul", "{unseen} Rio {unseen} Azul {unseen}"]) == 1
+    seen: Text = if unseen.is_space() { "Rio Azul" } else { "RioAzul" }
+    expect count_areas([seen, "Rio{unseen}Azul"]) == 1
+  }
+}
+
+test "names that differ in an accent, a sign or a break between words are different areas" {
+  expect count_areas(["Lote 1 2", "Lote 12", "Lote 1-2", "Loté 12", "Lo'te 12"]) == 5
+}
+
 test "damaged input is read or refused, and never panics" (position: u8, byte: u8?, layer: Layer) {
   var source = feature(`{"name":"A","year":2020}`, "[{triangle}]").into_bytes()
   at = Int(position) % source.size
