@@ -20,8 +20,8 @@
 - A ring has to end at its first position. It may run either way, and one that crosses itself covers all the ground that it winds around (the nonzero rule).
 - A hole only takes ground from its own polygon.
 - The territory is all the ground in any of its features, and is refused if there's none.
-- Features with one name are one named area, even if they differ in case, in spaces at the ends or in how an accent was typed. The first spelling is printed, and areas come in the order that they were given.
-- A name can't be blank or have control characters.
+- Features with one name are one named area, even if they differ in case, in how an accent was typed, in invisible characters, in spaces at the ends, or in the kind or number of spaces between words. The first spelling is printed, and areas come in the order that they were given.
+- A name has to be text with something visible in it, and can't have control characters.
 - If there are named areas, a last section has the ground that's in none of them.
 - Regrowth that's reported again, on ground that's still regrowing, isn't counted again and gets no warning.
 - `--trapezoids` sorts a trapezoid's named areas, and puts "; " between them. A name with a semicolon or a double quote is put in double quotes, and its own are doubled.

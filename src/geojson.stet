@@ -58,7 +58,7 @@ fn read_year(node: Node) -> Year {
 fn read_name(node: Node) -> Text {
   written = node.text()
   name = unicode.trim(written)
-  if name.is_empty() { fail node.error("can't be blank") }
+  if overlay.name_key(name).is_empty() { fail node.error("can't be blank") }
   if name.char_list().any(letter => letter.is_unsafe_to_print()) {
     fail node.error("can't have control characters")
   }

@@ -22,12 +22,19 @@ pub fn Role.year(self) -> Year? {
 // An outline covers the ground that any of its polygons does.
 pub data Outline { role: Role, polygons: List<Polygon> }
 
-// Gives names that differ only in case, or in how an accent was typed, the first one's spelling.
+// Names have one key if they differ only in case, in how an accent or a space was typed, or in
+// invisible characters. A blank name's key is empty.
+pub fn name_key(name: Str) -> Text {
+  visible = unicode.split_where(name, letter => unicode.is_default_ignorable(letter)).join("")
+  unicode.name_key(unicode.words(visible).join(" "))
+}
+
+// Gives names that have one key the first one's spelling.
 pub fn unify_names(edit outlines: [Outline]) {
   var spellings = Map<Text, Text>()
   for edit outline in outlines {
     if edit outline.role is :named_area(name) {
-      name = spellings.get_or_insert(unicode.name_key(name), name)
+      name = spellings.get_or_insert(name_key(name), name)
     }
   }
 }
