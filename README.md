@@ -46,6 +46,7 @@ Warnings on standard error tell of outlines that cover no ground in the territor
 - It's a first clearing in the year of its earliest clearing report, and in no other.
 - A later clearing report counts just when regrowth was reported in a year between it and the clearing report before it.
 - It counts as regrowth just when it lay cleared, and is reported as regrown but not as cleared.
+- It's still regrowing from the year after that until its next clearing report, and at no other time.
 - The history that's worked out for `--trapezoids` has each change that counts, once and in order of year.
 
 **Proved,** for a trapezoid, given its shape and which rings go around it:

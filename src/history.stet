@@ -42,9 +42,12 @@ pub fn History.category(self, year: Year) -> Category {
 // Lists the clearings and regrowths that count, from the earliest.
 pub fn History.changes(self) -> List<(Year, Category)> {
   claim every at in 1..result.size { result[at - 1].0 < result[at].0 }
-  claim every (year, category) in result { category.is_change and category == @category(year) }
+  claim every (year, category) in result { category == @category(year) }
+
+  // This doesn't use `is_change`, so that a slip in that column breaks it.
   claim every year: Year {
-    if @category(year).is_change { result.has((year, @category(year))) }
+    result.has((year, @category(year)))
+      == (@category(year) is :first_clearing | :repeat_clearing | :regrowth)
   }
 
   var years = (@cleared + @regrown).sorted()
@@ -89,6 +92,14 @@ pub proof fn regrowth_ends_a_clearing(history: History, previous: Year, year: Ye
   claim (history.category(year) == :regrowth)
     == (history.category(previous) is :first_clearing | :repeat_clearing | :still_cleared
       and history.regrown.has(year)
+      and not history.cleared.has(year))
+}
+
+// Ground never starts or stops regrowing without a report, however many years go by.
+pub proof fn regrowth_lasts_until_a_clearing(history: History, previous: Year, year: Year) {
+  require previous + 1 == year
+  claim (history.category(year) == :still_regrowing)
+    == (history.category(previous) is :regrowth | :still_regrowing
       and not history.cleared.has(year))
 }
 
