@@ -34,6 +34,20 @@ test "a collection may hold polygons with holes and several parts" {
   expect outlines[0].polygons.map(polygon => polygon.holes.size) == [1, 0]
 }
 
+test "a file is read with the extra members that a GIS exports" {
+  source = "\u{feff}"
+    + `{ "type": "FeatureCollection", "name": "desmatamento", "xy_coordinate_resolution": 1,`
+    + `"crs": { "type": "name", "properties": { "name": "urn:ogc:def:crs:EPSG::31982" } },`
+    + "\r\n"
+    + `"features": [ { "type": "Feature", "id": 7, "bbox": [ 500000, 9300000, 500090, 9300060 ],`
+    + `"properties": { "year": 2021, "area_km": 2.7e-3, "scene": null, "state": "Par\u00e1" },`
+    + `"geometry": { "type": "MultiPolygon", "coordinates": [ [ [ [ 500000.0, 9300000.0, 0.0 ],`
+    + `[ 500000.0, 9300060.0, 0.0 ], [ 500090.0, 9300000.0, 0.0 ], [ 500000.0, 9300000.0, 0.0 ]`
+    + `] ] ] } } ] }`
+  corners = ring([(500_000, 9_300_000), (500_000, 9_300_060), (500_090, 9_300_000)])
+  expect read_layer(source, :clearing) == [outline(:clearing(2021), corners)]
+}
+
 test "degrees and other bad coordinates are refused, and never rounded" {
   x = each("-52.3", "100000001", "-100000001", "1e400", "null", `"4"`)
   expect refusal(feature("null", "[[[0,0],[{x},0],[0,4],[0,0]]]"))
