@@ -5,6 +5,9 @@
 - **What is regrowth on ground with no earlier clearing on record?** It's set aside with a warning, and a later clearing there is a first clearing. If the ground was cleared before the records begin, add a clearing outline with an earlier year.
 - **Do gardens have years?** Here a garden holds for every year. So a clearing by outsiders on ground that only later became a garden appears in the gardens' account.
 - **May named areas overlap?** Here they may, as a river basin and a village's land would. Shared ground appears in each of them, and once in the whole territory.
+- **Should files that name different grids be refused?** Here a file's `crs` is ignored, with no warning. If one clearing is reported on two datums, some tens of meters apart, the strip between them counts as new clearing. Refusing would also stop files that only name one grid in two ways.
+- **Should a hole that lies outside its polygon be refused, or get a warning?** Here it's ignored in silence. So if a clearing in several pieces is wrongly saved as one Polygon, only its first piece is counted.
+- **Are Ka'apor and Ka’apor one name?** Here each kind of apostrophe makes a different area, since a language may use one as a letter. They could be joined, as differences of case are.
 
 ## Rules that must always hold
 1. Overlapping reports from one year never count the same ground twice.
@@ -22,8 +25,10 @@
 - The territory is all the ground in any of its features, and is refused if there's none.
 - Features with one name are one named area, even if they differ in case, in how an accent was typed, in invisible characters, in spaces at the ends, or in the kind or number of spaces between words. The first spelling is printed, and areas come in the order that they were given.
 - A name has to be text with something visible in it, and can't have control characters.
+- A feature with no geometry is refused, and never skipped.
+- A year has a row even if all of its reports miss the territory. With no reports at all, `--csv` prints only its header.
 - If there are named areas, a last section has the ground that's in none of them.
 - Regrowth that's reported again, on ground that's still regrowing, isn't counted again and gets no warning.
 - `--trapezoids` sorts a trapezoid's named areas, and puts "; " between them. A name with a semicolon or a double quote is put in double quotes, and its own are doubled.
-- Half a square meter is rounded up.
+- Half a square meter is rounded up. A smaller sliver of set-aside regrowth still gets its warning, as 0.0000 ha.
 - CSV begins with a byte-order mark, and a cell that a spreadsheet might run as a formula, such as a negative fraction, begins with an apostrophe. So does a name that it would change, such as 007.

@@ -33,11 +33,11 @@ Each figure is rounded to the nearest square meter, so a row's printed figures m
 
 ## Input
 
-Each file is a GeoJSON FeatureCollection, or one Feature, of Polygons and MultiPolygons, which may have holes. Only `--territory` is required, and you can repeat an option to give it more files. Clearing and regrowth features need a `year` property, and named areas a `name`. Other properties are ignored.
+Each file is a GeoJSON FeatureCollection, or one Feature, of Polygons and MultiPolygons. Every ring after a polygon's first is a hole, so an outline in several pieces has to be a MultiPolygon. Only `--territory` is required, and you can repeat an option to give it more files. Clearing and regrowth features need a `year` property, and named areas a `name`. Other properties are ignored.
 
 Coordinates are whole meters, and **all files have to be on the same map grid**, such as one UTM zone. Nothing is reprojected, and areas are measured on that grid, so avoid Web Mercator. From a GIS, export each layer in that grid with a coordinate precision of 0.
 
-Warnings on standard error tell of outlines that cover no ground in the territory, and of regrowth that's set aside because the ground was also cleared that year, or was never cleared ([NOTES.md](NOTES.md)). The exit code is 0 even with warnings, 1 for invalid input, 2 for a wrong option or an unreadable file, and 3 if output was lost.
+Warnings on standard error tell of outlines that cover no ground in the territory, and of regrowth that's set aside because the ground was also cleared that year, or was never cleared ([NOTES.md](NOTES.md)). The exit code is 0 even with warnings, 1 for invalid input, 2 for a wrong option or an unreadable file, and 3 if the ledger couldn't be written. A pipe that's closed early gives 141, and a failed check (below) 101.
 
 ## How far to trust it
 
@@ -76,4 +76,4 @@ The proofs are about runs that finish, and don't rule out a crash. They stop sho
 - Reading the files, matching the spellings of a name, and listing the outlines that miss the territory.
 - That fractions are in their lowest terms, and all the printing: the tables, both kinds of CSV and the warnings.
 
-The tests compare exact results with two independent models, and one of those also works out the tables, the warnings and each trapezoid's account, names and history. They run a territory of 6,500 outlines and 350,000 corners, which takes about 5 seconds and 400 MB. Eight times as many outlines take about 2 minutes and 3 GB.
+The tests compare exact results with two independent models, and one of those also works out the tables, the warnings and each trapezoid's account, names and history. They run a territory of 6,500 outlines and 350,000 corners, which takes about 5 seconds and 400 MB. Eight times as many outlines take about 2 minutes and 3 GB. Time grows much faster with thousands of named areas, or with tens of thousands of outlines along one north-south line.
