@@ -192,3 +192,83 @@ test "a reader that goes away ends the tool with 141" with scenarios {
     expect process.wait_for_exit(1m) == 141
   })
 }
+
+fn rectangle(west: Int, south: Int, east: Int, north: Int) -> Text {
+  "[[{west},{south}],[{east},{south}],[{east},{north}],[{west},{north}],[{west},{south}]]"
+}
+
+// It has both a year and a name, so it can be in any kind of file.
+fn feature(coordinates: Str, year: Int = 2020, name: Str = "A", shape: Str = "Polygon") -> Text {
+  `{"type":"Feature","properties":{"year":`
+    + "{year}"
+    + `,"name":"`
+    + name
+    + `"},"geometry":{"type":"`
+    + shape
+    + `","coordinates":`
+    + coordinates
+    + `}}`
+}
+
+fn plot(west: Int, south: Int, east: Int, north: Int, year: Int = 2020, name: Str = "A") -> Text {
+  feature("[{rectangle(west, south, east, north)}]", year, name)
+}
+
+fn collection(features: [Text]) -> Text {
+  `{"type":"FeatureCollection","features":[` + features.join(",") + `]}`
+}
+
+fn with_crs(file: Str, crs: Str) -> Text { `{"crs":` + crs + "," + file[1..] }
+
+fn on_grid(file: Str, grid: Str) -> Text {
+  with_crs(file, `{"type":"name","properties":{"name":"` + grid + `"}}`)
+}
+
+fn mixed_grids(file: Str, grid: Str, other_file: Str, other_grid: Str) -> CommandResult {
+  failure(
+    1,
+    "{file} names the grid \"{grid}\", but {other_file} names \"{other_grid}\": "
+      + "export them on one grid",
+  )
+}
+
+// The lines of a ledger, without their padding.
+fn unpadded(ledger: Str) -> List<Text> { ledger.lines().map(line => line.words().list().join(" ")) }
+
+test "a clearing that's reported again on another grid is refused" with scenarios {
+  with_tool(() => {
+    (sirgas, sad69) = ("urn:ogc:def:crs:EPSG::31982", "urn:ogc:def:crs:EPSG::29192")
+    write_file("t", on_grid(territory, sirgas))
+    write_file("2020", on_grid(collection([plot(0, 0, 500, 500)]), sirgas))
+    write_file("2021", on_grid(collection([plot(64, 0, 564, 500, 2021)]), sad69))
+    expect run_command("--territory t --clearing 2020 --clearing 2021")
+      == mixed_grids("t", sirgas, "2021", sad69)
+  })
+}
+
+test "a lone Feature names a grid too, even if the territory names none" with scenarios {
+  with_tool(() => {
+    write_file("c", on_grid(collection([plot(0, 0, 500, 500)]), "EPSG:31982"))
+    write_file("g", on_grid(plot(0, 0, 100, 100), "EPSG:1982"))
+    expect run_command("--territory t --clearing c --gardens g --trapezoids")
+      == mixed_grids("c", "EPSG:31982", "g", "EPSG:1982")
+  })
+}
+
+test "files that name one grid in several ways are overlaid" with scenarios {
+  with_tool(() => {
+    write_file("t", on_grid(territory, "urn:ogc:def:crs:EPSG::31982"))
+    write_file("2020", on_grid(collection([plot(0, 0, 500, 500)]), "epsg:31982"))
+    again = collection([plot(64, 0, 564, 500, 2021)])
+    write_file("2021", on_grid(again, "urn:ogc:def:crs:EPSG:9.8.15:31982"))
+    write_file("r", with_crs(collection([plot(0, 0, 100, 200, 2022)]), "null"))
+    outcome = run_command("--territory t --clearing 2020 --clearing 2021 --regrowth r")
+    expect outcome.exit_code == 0
+    expect unpadded(outcome.stdout)[4..8] == [
+      "2020 25.0000 0.0000 0.0000 0.0000 0.0000 175.0000",
+      "2021 3.2000 0.0000 0.0000 25.0000 0.0000 171.8000",
+      "2022 0.0000 0.0000 2.0000 26.2000 0.0000 171.8000",
+      "Total 28.2000 0.0000 2.0000",
+    ]
+  })
+}
