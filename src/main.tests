@@ -272,3 +272,99 @@ test "files that name one grid in several ways are overlaid" with scenarios {
     ]
   })
 }
+
+// Each row has the names of one grid.
+const grid_names: List<List<Text>> = [
+  ["EPSG:31982", "urn:ogc:def:crs:EPSG::31982", "http://opengis.net/def/crs/epsg/0/031982"],
+  ["EPSG:1982", "Epsg1982", "EPSG:31982+1982"],
+  ["EPSG:319820"],
+  ["EPSG:0", "EPSG:00"],
+  ["EPSG:99999999999999999999", "epsg 099999999999999999999"],
+  ["EPSG:99999999999999999998"],
+  ["31982"],
+  ["ESRI:31982"],
+  ["esri:31982"],
+  ["EPSG:31982 "],
+  ["EPSG:31982 (Pará)"],
+  ["EPSG"],
+  ["epsg"],
+]
+
+const outputs: List<Text> = ["", "--exact", "--csv", "--trapezoids"]
+const layers: List<Text> = ["--territory", "--clearing", "--regrowth", "--gardens", "--areas"]
+
+test "two names are one grid just when they're in one row" with scenarios {
+  with_tool(() => {
+    for row in grid_names {
+      for other_row in grid_names {
+        for name in row {
+          for other in other_row {
+            write_file("t", on_grid(territory, name))
+            write_file("c", on_grid(clearing, other))
+            outcome = run_command("--territory t --clearing c")
+            if row == other_row {
+              expect outcome.exit_code == 0
+            } else {
+              expect outcome == mixed_grids("t", name, "c", other)
+            }
+          }
+        }
+      }
+    }
+  })
+}
+
+test "a file with no text at its top level's crs.properties.name goes with any grid"
+    with scenarios {
+  with_tool(() => {
+    report = plot(0, 0, 500, 500)
+    var files: List<Text> = [collection([on_grid(report, "EPSG:29192")]), on_grid(report, "")]
+    for crs in ["null", `"EPSG:29192"`, `{"properties":[]}`, `{"properties":{"name":29192}}`] {
+      files.push(with_crs(report, crs))
+    }
+
+    write_file("t", on_grid(territory, "EPSG:31982"))
+    for file in files {
+      write_file("c", file)
+      expect run_command("--territory t --clearing c").exit_code == 0
+    }
+  })
+}
+
+type LayerIndex = Int where 0 <= it < 5
+type OutputIndex = Int where 0 <= it < 4
+type FileShape = lone_feature | one_feature | no_features
+type GridRow = Int where 0 <= it < 2
+type Spelling = Int where 0 <= it < 3
+data DrawnFile { layer: LayerIndex, shape: FileShape, grid: (GridRow, Spelling)? }
+type DrawnFiles = List<DrawnFile> where it.size <= 5
+
+test "a run is refused just when two of its files name different grids" (
+  files: DrawnFiles,
+  output: OutputIndex,
+) with scenarios {
+  with_tool(() => {
+    var command = "--territory t {outputs[output]}", named = List<(Int, Text, Text)>()
+    for at, file in files {
+      square = plot(0, 0, 100, 100)
+      var contents = match file.shape {
+        :lone_feature => square
+        :one_feature => collection([square])
+        :no_features => collection([])
+      }
+
+      if file.grid is some((row, spelling)) {
+        contents = on_grid(contents, grid_names[row][spelling])
+        named.push((row, "f{at}", grid_names[row][spelling]))
+      }
+
+      write_file("f{at}", contents)
+      command.add(" {layers[file.layer]} f{at}")
+    }
+
+    refusals =
+      named.flat_map(a => named.filter(b => a.0 != b.0).map(b => mixed_grids(a.1, a.2, b.1, b.2)))
+    outcome = run_command(command)
+    if refusals.is_empty() { expect outcome.exit_code == 0 } else { expect refusals.has(outcome) }
+  })
+}
