@@ -5,7 +5,6 @@
 - **What is regrowth on ground with no earlier clearing on record?** It's set aside with a warning, and a later clearing there is a first clearing. If the ground was cleared before the records begin, add a clearing outline with an earlier year.
 - **Do gardens have years?** Here a garden holds for every year. So a clearing by outsiders on ground that only later became a garden appears in the gardens' account.
 - **May named areas overlap?** Here they may, as a river basin and a village's land would. Shared ground appears in each of them, and once in the whole territory.
-- **Should files that name different grids be refused?** Here a file's `crs` is ignored, with no warning. If one clearing is reported on two datums, some tens of meters apart, the strip between them counts as new clearing. Refusing would also stop files that only name one grid in two ways.
 - **Should a hole that lies outside its polygon be refused, or get a warning?** Here it's ignored in silence. So if a clearing in several pieces is wrongly saved as one Polygon, only its first piece is counted.
 - **Are Ka'apor and Ka’apor one name?** Here each kind of apostrophe makes a different area, since a language may use one as a letter. They could be joined, as differences of case are.
 
@@ -16,10 +15,12 @@
 4. In every year, the exact areas of all the categories add up to the territory's area.
 5. What happens in the community's gardens is never counted with what happens outside them.
 6. Ground outside the territory is never counted.
+7. No ledger is ever printed from files that name different grids.
 
 ## Other rules
 - A year has four digits, and may be written as a number or as text.
-- A coordinate is within 100,000,000 meters of zero. One with a fraction is refused, and never rounded. An altitude is ignored, and so is a file's `crs`.
+- A coordinate is within 100,000,000 meters of zero. One with a fraction is refused, and never rounded. An altitude is ignored.
+- A grid's name that's empty names no grid, and nor does a `crs` on a feature inside a collection. A file with no features still names its grid. Leading zeros don't change an EPSG number.
 - A ring has to end at its first position. It may run either way, and one that crosses itself covers all the ground that it winds around (the nonzero rule).
 - A hole only takes ground from its own polygon.
 - The territory is all the ground in any of its features, and is refused if there's none.

@@ -2,6 +2,7 @@
 import json { Node }
 import unicode
 import ./geometry { Corner, Meters, Ring, max_meters }
+import ./grid { Grid }
 import ./history { Year }
 import ./overlay { Outline, Polygon, Role }
 
@@ -79,13 +80,24 @@ fn read_feature(feature: Node, layer: Layer) -> Outline {
   Outline { role, polygons: read_polygons(feature.at("geometry")) }
 }
 
-// Returns one outline for each feature, in order.
-pub fn read_layer(source: [u8], layer: Layer) -> List<Outline> {
+fn read_grid(root: Node) -> Grid? {
+  name = try root.at("crs").at("properties").at("name").as_text()
+  if name.is_empty() { none } else { Grid(name) }
+}
+
+pub data LayerFile {
+  outlines: List<Outline>,  // One for each feature, in order.
+  grid: Grid?,
+}
+
+pub fn read_layer(source: [u8], layer: Layer) -> LayerFile {
   document = json.parse(source)
   root = document.root()
-  match root.at("type").as_text() {
+  outlines: List<Outline> = match root.at("type").as_text() {
     some("FeatureCollection") => root.at("features").items().map(item => read_feature(item, layer))
     some("Feature") => [read_feature(root, layer)]
     else => fail root.at("type").error("must be FeatureCollection or Feature")
   }
+
+  LayerFile { outlines, grid: read_grid(root) }
 }

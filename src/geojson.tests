@@ -21,15 +21,16 @@ test "a year may be a number or text, and a position may have an altitude" {
   year = each("2020", "2020.0", `"2020"`)
   source =
     feature(`{"source":"patrol","year":` + year + `}`, "[[[0,0],[4.0,0,81.5],[0,-4e0],[0,0]]]")
-  expect read_layer(source, :clearing)
+  expect read_layer(source, :clearing).outlines
     == [outline(:clearing(2020), ring([(0, 0), (4, 0), (0, -4)]))]
-  expect read_layer(source, :regrowth)[0].role == :regrowth(2020)
-  expect read_layer(source, :gardens)[0].role == :garden
+  expect read_layer(source, :regrowth).outlines[0].role == :regrowth(2020)
+  expect read_layer(source, :gardens).outlines[0].role == :garden
 }
 
 test "a collection may hold polygons with holes and several parts" {
   parts = feature(`{"name":" Igarapé "}`, "[[{triangle},{triangle}],[{triangle}]]", "MultiPolygon")
-  outlines = read_layer(`{"type":"FeatureCollection","features":[` + parts + `]}`, :named_areas)
+  outlines =
+    read_layer(`{"type":"FeatureCollection","features":[` + parts + `]}`, :named_areas).outlines
   expect outlines.map(found => found.role) == [:named_area("Igarapé")]
   expect outlines[0].polygons.map(polygon => polygon.holes.size) == [1, 0]
 }
@@ -45,7 +46,7 @@ test "a file is read with the extra members that a GIS exports" {
     + `[ 500000.0, 9300060.0, 0.0 ], [ 500090.0, 9300000.0, 0.0 ], [ 500000.0, 9300000.0, 0.0 ]`
     + `] ] ] } } ] }`
   corners = ring([(500_000, 9_300_000), (500_000, 9_300_060), (500_090, 9_300_000)])
-  expect read_layer(source, :clearing) == [outline(:clearing(2021), corners)]
+  expect read_layer(source, :clearing).outlines == [outline(:clearing(2021), corners)]
 }
 
 test "degrees and other bad coordinates are refused, and never rounded" {

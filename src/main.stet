@@ -3,7 +3,8 @@ import cli
 import io
 import system
 import ./audit
-import ./geojson { Layer }
+import ./geojson { Layer, LayerFile }
+import ./grid { Grid }
 import ./ledger
 import ./overlay { Outline, Overlay }
 import ./report
@@ -37,20 +38,44 @@ Options is cli.Cli {
 type Failure = invalid_input(Text) | read_failed(Text) | write_failed(Text)
 
 // A file, whose outlines are those from `start` up to `end` in the input.
-type Source { name: Text, start: Size, end: Size }
+type Source { name: Text, grid: Grid?, start: Size, end: Size }
+
+spec fn Source.can_overlay(self, other: Source) -> Bool {
+  if @grid is some(own) and other.grid is some(others) { own.is_same_as(others) } else { true }
+}
 
 type Input { outlines: List<Outline> = [], sources: List<Source> = [] }
+  // No two files name different grids.
+  claim every source in @sources {
+    every other in @sources { source.can_overlay(other) }
+  }
+
+// The files so far are on one grid, so it's enough to compare with the first that names it.
+fn Input.check_grid(self, name: Str, grid: Grid) {
+  claim fails == any source in @sources {
+    source.grid is some(earlier) and not earlier.is_same_as(grid)
+  }
+
+  first = @sources.first_where(source => source.grid is not none) else return
+  if first.grid is some(earlier) and not earlier.is_same_as(grid) {
+    fail Failure.invalid_input(
+      "{first.name} names the grid \"{earlier.name}\", but {name} names \"{grid.name}\": "
+        + "export them on one grid"
+    )
+  }
+}
 
 fn Input.read_layer(edit self, files: [cli.File], layer: Layer) {
   for file in files {
     contents = io.read(file.path()) catch e { fail Failure.read_failed("{e}") }
-    outlines = geojson.read_layer(contents, layer) catch e {
+    LayerFile { outlines, grid } = geojson.read_layer(contents, layer) catch e {
       fail Failure.invalid_input("{file.text()}: {e}")
     }
 
+    if grid is some(named) { @check_grid(file.text(), named) }
     start = @outlines.size
     @outlines.append(outlines)
-    @sources.push(Source { name: file.text(), start, end: @outlines.size })
+    @sources.push(Source { name: file.text(), grid, start, end: @outlines.size })
   }
 }
 
