@@ -368,3 +368,73 @@ test "a run is refused just when two of its files name different grids" (
     if refusals.is_empty() { expect outcome.exit_code == 0 } else { expect refusals.has(outcome) }
   })
 }
+
+fn idle_hole(file: Str, path: Str) -> CommandResult {
+  failure(
+    1,
+    "{file}: \"{path}\": is a hole that takes no ground from its polygon. "
+      + "Separate pieces need a MultiPolygon",
+  )
+}
+
+test "a clearing in two pieces that's saved as one Polygon is refused" with scenarios {
+  with_tool(() => {
+    pieces = "[{rectangle(0, 0, 100, 100)},{rectangle(200, 0, 1000, 800)}]"
+    write_file("c", collection([feature(pieces)]))
+    for output in outputs {
+      expect run_command("--territory t --clearing c {output}")
+        == idle_hole("c", "features[0].geometry.coordinates[1]")
+    }
+  })
+}
+
+test "a piece inside a hole is refused, in any polygon of a MultiPolygon" with scenarios {
+  with_tool(() => {
+    rings = [
+      rectangle(0, 0, 1000, 1000),
+      rectangle(200, 200, 800, 800),
+      rectangle(100, 100, 900, 900),
+    ]
+    parts = "[[{rectangle(1500, 0, 1600, 100)}],[{rings.join(",")}]]"
+    write_file("c", collection([plot(0, 0, 500, 500), feature(parts, 2021, shape: "MultiPolygon")]))
+    expect run_command("--territory t --clearing c --csv")
+      == idle_hole("c", "features[1].geometry.coordinates[1][1]")
+  })
+}
+
+test "a piece that only touches the first ring is refused, in any kind of file" with scenarios {
+  with_tool(() => {
+    touching = feature("[[[0,0],[300,0],[0,300],[0,0]],[[200,100],[200,200],[100,200],[200,100]]]")
+    write_file("f", collection([touching]))
+    write_file("lone", touching)
+    for layer in layers {
+      expect run_command("{every_layer} {layer} f")
+        == idle_hole("f", "features[0].geometry.coordinates[1]")
+      expect run_command("{layer} lone {every_layer}")
+        == idle_hole("lone", "geometry.coordinates[1]")
+    }
+  })
+}
+
+test "a territory whose only ground was taken for a hole is told so" with scenarios {
+  with_tool(() => {
+    write_file("t", collection([feature("[{rectangle(0, 0, 0, 1)},{rectangle(5, 0, 900, 900)}]")]))
+    expect run_command("--territory t") == idle_hole("t", "features[0].geometry.coordinates[1]")
+  })
+}
+
+test "a hole that's partly outside, or encloses no ground, is accepted" with scenarios {
+  with_tool(() => {
+    pieces = "[[{rectangle(0, 0, 100, 100)}],[{rectangle(200, 0, 1000, 800)}]]"
+    flat = "[[1500,0],[1600,0],[1550,0],[1500,0]]"
+    holed = "[{rectangle(1200, 0, 1400, 200)},{rectangle(1300, 50, 1401, 150)},{flat}]"
+    write_file("c", collection([feature(pieces, shape: "MultiPolygon"), feature(holed, 2021)]))
+    outcome = run_command("--territory t --clearing c")
+    expect outcome.exit_code == 0
+    expect unpadded(outcome.stdout)[4..7] == [
+      "2020 65.0000 0.0000 0.0000 0.0000 0.0000 135.0000",
+      "2021 3.0000 0.0000 0.0000 65.0000 0.0000 132.0000",
+      "Total 68.0000 0.0000 0.0000",
+    ]
+  })
+}
