@@ -11,23 +11,30 @@ CATEGORIES = [
 ]
 
 
-def run(layers, *options):
+class MultiPolygon(list):
+    """Stands in for an outline's rings, and lists those of each of its polygons."""
+
+
+def geometry(rings):
+    if isinstance(rings, MultiPolygon):
+        polygons = [geometry(polygon)["coordinates"] for polygon in rings]
+        return {"type": "MultiPolygon", "coordinates": polygons}
+    return {"type": "Polygon", "coordinates": [ring + ring[:1] for ring in rings]}
+
+
+def run(layers, *options, exit_code=0):
     """Runs the program on `layers`, which maps an option to [(properties, rings)]."""
     command = [os.environ["PROGRAM"], *options]
     for layer, outlines in layers.items():
         features = [
-            {
-                "type": "Feature",
-                "properties": properties,
-                "geometry": {"type": "Polygon", "coordinates": [ring + ring[:1] for ring in rings]},
-            }
+            {"type": "Feature", "properties": properties, "geometry": geometry(rings)}
             for properties, rings in outlines
         ]
         with open(f"{layer}.geojson", "w") as file:
             file.write(json.dumps({"type": "FeatureCollection", "features": features}))
         command += [f"--{layer}", f"{layer}.geojson"]
     output = subprocess.run(command, capture_output=True, encoding="utf-8-sig")
-    assert output.returncode == 0, output.stderr
+    assert output.returncode == exit_code, (output.returncode, output.stderr)
     return output
 
 

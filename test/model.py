@@ -9,8 +9,9 @@ from collections import Counter
 from fractions import Fraction
 from itertools import combinations, product, zip_longest
 
-from layers import CATEGORIES, csv_rows, mixed_number, run
+from layers import CATEGORIES, MultiPolygon, csv_rows, mixed_number, run
 
+LAYERS = ["territory", "clearing", "regrowth", "gardens", "areas"]  # In the order they're read.
 YEARS = range(2020, 2025)
 ALSO_CLEARED = "is also reported as cleared that year"
 NO_CLEARING = "has no earlier clearing on record"
@@ -61,6 +62,32 @@ def covering(outlines, x, y):
         for properties, (outer, *holes) in outlines
         if goes_around(outer, x, y) and not any(goes_around(hole, x, y) for hole in holes)
     ]
+
+
+def idle_holes(rings):
+    """Returns the indexes of a polygon's holes that enclose some ground but take none away."""
+    around = [
+        {at for at, ring in enumerate(rings) if goes_around(ring, x, y)}
+        for x, y, _ in pieces(rings)
+    ]
+    return [
+        hole
+        for hole in range(1, len(rings))
+        if any(hole in here for here in around) and {0, hole} not in around
+    ]
+
+
+def model_refusals(layers):
+    for layer, outlines in layers.items():
+        for at, (_, rings) in enumerate(outlines):
+            is_multi = isinstance(rings, MultiPolygon)
+            for part, polygon in enumerate(rings if is_multi else [rings]):
+                path = f"features[{at}].geometry.coordinates" + (f"[{part}]" if is_multi else "")
+                for hole in idle_holes(polygon):
+                    yield (
+                        f'forest-ledger: {layer}.geojson: "{path}[{hole}]": is a hole that takes '
+                        "no ground from its polygon. Separate pieces need a MultiPolygon\n"
+                    )
 
 
 def history(years, clearing, regrowth):
@@ -200,9 +227,51 @@ def check_trapezoids(layers):
     return total
 
 
+def check_refusal(layers, *options):
+    """Checks that a map is refused just when it has an idle hole, and for the first one."""
+    refusal = next(model_refusals(layers), None)
+    output = run(layers, *options, exit_code=1 if refusal else 0)
+    if refusal:
+        assert (output.stdout, output.stderr) == ("", refusal), (layers, output.stderr)
+    seen.add("refused" if refusal else "accepted")
+
+
+def random_holes(rng):
+    """Returns a map whose rings often touch, coincide, nest, cross themselves or have no area."""
+
+    def ring():
+        corners = [[rng.randint(0, 4) for _ in "xy"] for _ in range(rng.randint(3, 5))]
+        (x1, y1), (x2, y2) = corners[:2]
+        box = [[x1, y1], [x2, y1], [x2, y2], [x1, y2]]
+        return rng.choice([box, box, box, corners, corners, corners + corners[::-1]])
+
+    def polygon():
+        outer = rng.choice([ring(), [[0, 0], [4, 0], [4, 4], [0, 4]]])
+        return [outer] + [ring() for _ in range(rng.choice([0, 1, 2, 3, 4]))]
+
+    # The territory misses some of the polygons.
+    layers = {"territory": [({}, [[[-1, -1], [3, -1], [-1, 3]]])]}
+    for _ in range(rng.randint(1, 2)):
+        layer = rng.choice(LAYERS)
+        rings = rng.choice([polygon(), MultiPolygon([polygon(), polygon()])])
+        layers.setdefault(layer, []).append(({"year": 2020, "name": "A"}, rings))
+    return {layer: layers[layer] for layer in LAYERS if layer in layers}
+
+
+for seed in range(400):
+    rng = random.Random(seed)
+    options = rng.choice([[], ["--exact"], ["--csv"], ["--trapezoids"]])
+    check_refusal(random_holes(rng), *options)
+
 # In the last two maps, a corner is due south of a trapezoid's middle.
 for seed, reach in [*enumerate([2, 3, 5, 1000, 100_000_000] * 4), (20, 2), (32, 5)]:
     layers = random_layers(random.Random(seed), reach)
+    check_refusal(layers)
+    # Each polygon has at most one hole, and covers the same ground without an idle one.
+    for outlines in layers.values():
+        for _, rings in outlines:
+            if idle_holes(rings):
+                rings.pop()
     printed = Counter()
     output = run(layers, "--csv", "--exact")
     for row in csv_rows(output):
@@ -227,4 +296,5 @@ assert seen == {
     "gardens", "outside_gardens",
     "", "A", "B", "A; B",
     "unused", ALSO_CLEARED, NO_CLEARING,
+    "refused", "accepted",
 }, seen
