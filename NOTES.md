@@ -5,7 +5,6 @@
 - **What is regrowth on ground with no earlier clearing on record?** It's set aside with a warning, and a later clearing there is a first clearing. If the ground was cleared before the records begin, add a clearing outline with an earlier year.
 - **Do gardens have years?** Here a garden holds for every year. So a clearing by outsiders on ground that only later became a garden appears in the gardens' account.
 - **May named areas overlap?** Here they may, as a river basin and a village's land would. Shared ground appears in each of them, and once in the whole territory.
-- **Should a hole that lies outside its polygon be refused, or get a warning?** Here it's ignored in silence. So if a clearing in several pieces is wrongly saved as one Polygon, only its first piece is counted.
 - **Are Ka'apor and Ka’apor one name?** Here each kind of apostrophe makes a different area, since a language may use one as a letter. They could be joined, as differences of case are.
 
 ## Rules that must always hold
@@ -16,13 +15,14 @@
 5. What happens in the community's gardens is never counted with what happens outside them.
 6. Ground outside the territory is never counted.
 7. No ledger is ever printed from files that name different grids.
+8. A ring that encloses ground is never taken for a hole that takes nothing away.
 
 ## Other rules
 - A year has four digits, and may be written as a number or as text.
 - A coordinate is within 100,000,000 meters of zero. One with a fraction is refused, and never rounded. An altitude is ignored.
 - A grid's name that's empty names no grid, and nor does a `crs` on a feature inside a collection. A file with no features still names its grid. Leading zeros don't change an EPSG number.
 - A ring has to end at its first position. It may run either way, and one that crosses itself covers all the ground that it winds around (the nonzero rule).
-- A hole only takes ground from its own polygon.
+- A hole only takes ground from its own polygon. One that's given twice is refused, since neither copy takes any ground that the other doesn't. Only the first hole that's at fault is named.
 - The territory is all the ground in any of its features, and is refused if there's none.
 - Features with one name are one named area, even if they differ in case, in how an accent was typed, in invisible characters, in spaces at the ends, or in the kind or number of spaces between words. The first spelling is printed, and areas come in the order that they were given.
 - A name has to be text with something visible in it, and can't have control characters.

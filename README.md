@@ -35,6 +35,8 @@ Each figure is rounded to the nearest square meter, so a row's printed figures m
 
 Each file is a GeoJSON FeatureCollection, or one Feature, of Polygons and MultiPolygons. Every ring after a polygon's first is a hole, so an outline in several pieces has to be a MultiPolygon. Only `--territory` is required, and you can repeat an option to give it more files. Clearing and regrowth features need a `year` property, and named areas a `name`. Other properties are ignored.
 
+A hole is refused if it encloses some ground but takes none away, as a separate piece would. That is, none of its ground is both inside its polygon's first ring and outside that polygon's other holes. **A hole that's only partly outside, or that encloses no ground, is accepted,** since rounding to whole meters makes those. So a piece that overlaps its polygon, however little, is still taken for a hole.
+
 Coordinates are whole meters, and **all files have to be on the same map grid**, such as one UTM zone. Nothing is reprojected, and areas are measured on that grid, so avoid Web Mercator. From a GIS, export each layer in that grid with a coordinate precision of 0.
 
 A file names its grid by the text at `crs.properties.name`, at its top level, and a run is refused if two files name different grids. Two names that both contain "EPSG", in any case, and end in digits are one grid if those last numbers are equal, as `EPSG:31982` and `urn:ogc:def:crs:EPSG::31982` are. Any other two have to be the same text. **A file that names no grid, or the wrong one, can't be checked.** One that names none goes with any grid.

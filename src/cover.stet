@@ -1,4 +1,4 @@
-// Tells which outlines cover some ground, from the rings that go around it.
+// Tells which outlines cover some ground, and which hole takes it away, from the rings around it.
 import ./geometry { Ring }
 import ./overlay { Outline, Polygon }
 import ./windings { Windings }
@@ -152,4 +152,97 @@ fn RingTable.is_covering_at(self, at: Size, windings: Windings) -> Bool {
   is_in_hole = windings.list.get(at + 1) is some(next) and @owners[next.ring].outer == ring
   prove if windings.list.get(at + 1) is some(next) { next.ring > ring and windings.has(next.ring) }
   @owners[ring].outer == ring and not is_in_hole
+}
+
+// The ring is a hole, and the ground is in it and in its polygon's outer ring, but in none of that
+// polygon's other holes.
+spec fn RingTable.takes_away(self, ring: Size, windings: Windings) -> Bool {
+  owner = @owners.get(ring) else return false
+  hole_count = @outlines[owner.outline].polygons[owner.part].holes.size
+  ring != owner.outer
+    and windings.has(ring)
+    and windings.has(owner.outer)
+    and every hole in owner.outer + 1..=owner.outer + hole_count {
+      hole == ring or not windings.has(hole)
+    }
+}
+
+// The windings are in order of ring, so a polygon's only hole there comes just after its outer
+// ring.
+fn RingTable.takes_away_at(self, at: Size, windings: Windings) -> Bool {
+  require at < windings.list.size
+  claim windings.list[at].ring < @owners.size
+  claim result == @takes_away(windings.list[at].ring, windings)
+
+  outer = @owners[windings.list[at].ring].outer
+  is_in_later_hole = windings.list.get(at + 1) is some(next) and @owners[next.ring].outer == outer
+  prove if windings.list.get(at + 1) is some(next) {
+    next.ring > windings.list[at].ring and windings.has(next.ring)
+  }
+
+  prove if at > 0 {
+    windings.list[at - 1].ring < windings.list[at].ring and windings.has(windings.list[at - 1].ring)
+  }
+
+  prove if outer < windings.list[at].ring and windings.has(outer) {
+    at > 0 and outer <= windings.list[at - 1].ring
+  }
+
+  at > 0 and windings.list[at - 1].ring == outer and not is_in_later_hole
+}
+
+// The indexes of a hole's outline, of its polygon there, and of its ring among that polygon's.
+pub data Hole { outline: Size, part: Size, ring: Size }
+
+// What a ring does to the ground that has been seen so far.
+data RingEffect { encloses: Bool = false, takes_away: Bool = false }
+
+// Finds the idle holes, which enclose some ground but take none away. It's shown each trapezoid of
+// the overlay's own sweep, since another sweep could take as long again.
+pub type HoleSurvey { table: read RingTable, effects: List<RingEffect> }
+  claim @effects.size == @table.owners.size
+
+pub fn HoleSurvey.new(table: RingTable) -> HoleSurvey {
+  claim every effect in result.effects { not effect.encloses and not effect.takes_away }
+
+  HoleSurvey { table, effects: List.filled(table.rings.size, RingEffect {}) }
+}
+
+pub fn HoleSurvey.add(edit self, windings: Windings) {
+  claim every ring, effect in @effects {
+    effect.encloses == ((old @effects)[ring].encloses or windings.has(ring))
+      and effect.takes_away
+        == ((old @effects)[ring].takes_away or @table.takes_away(ring, windings))
+  }
+
+  for at, winding in windings.list {
+    @effects[winding.ring].encloses = true
+    if @table.takes_away_at(at, windings) { @effects[winding.ring].takes_away = true }
+  }
+}
+
+spec fn HoleSurvey.is_idle(self, ring: Int) -> Bool {
+  0 <= ring < @effects.size
+    and ring != @table.owners[ring].outer
+    and @effects[ring].encloses
+    and not @effects[ring].takes_away
+}
+
+pub fn HoleSurvey.first_idle(self) -> Hole? {
+  claim (result is none) == every ring in 0..@effects.size { not @is_idle(ring) }
+  claim if result is some(hole) {
+    hole.outline < @table.outlines.size
+      and hole.part < @table.outlines[hole.outline].polygons.size
+      and 1 <= hole.ring <= @table.outlines[hole.outline].polygons[hole.part].holes.size
+      and @is_idle(outer_ring(@table.outlines, hole.outline, hole.part) + hole.ring)
+  }
+
+  for ring, effect in @effects {
+    owner = @table.owners[ring]
+    if ring != owner.outer and effect.encloses and not effect.takes_away {
+      return Hole { outline: owner.outline, part: owner.part, ring: ring - owner.outer }
+    }
+  }
+
+  none
 }

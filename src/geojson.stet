@@ -85,19 +85,37 @@ fn read_grid(root: Node) -> Grid? {
   if name.is_empty() { none } else { Grid(name) }
 }
 
+// How a file nests its polygons, which is all that it takes to point to a ring later on.
+pub type Layout { is_collection: Bool, is_multipolygon: List<Bool> }
+
+// Writes the path as a json.Error does.
+pub fn Layout.ring_path(self, feature: Size, part: Size, ring: Size) -> Text {
+  to_feature = if @is_collection { "features[{feature}]." } else { "" }
+  to_part = if @is_multipolygon[feature] { "[{part}]" } else { "" }
+  "{to_feature}geometry.coordinates{to_part}[{ring}]"
+}
+
 pub data LayerFile {
   outlines: List<Outline>,  // One for each feature, in order.
   grid: Grid?,
+  layout: Layout,
 }
 
 pub fn read_layer(source: [u8], layer: Layer) -> LayerFile {
   document = json.parse(source)
   root = document.root()
-  outlines: List<Outline> = match root.at("type").as_text() {
-    some("FeatureCollection") => root.at("features").items().map(item => read_feature(item, layer))
-    some("Feature") => [read_feature(root, layer)]
+  is_collection = match root.at("type").as_text() {
+    some("FeatureCollection") => true
+    some("Feature") => false
     else => fail root.at("type").error("must be FeatureCollection or Feature")
   }
 
-  LayerFile { outlines, grid: read_grid(root) }
+  features: List<Node> = if is_collection { root.at("features").items().list() } else { [root] }
+  is_multipolygon =
+    features.map(feature => feature.at("geometry").at("type").as_text() is some("MultiPolygon"))
+  LayerFile {
+    outlines: features.map(feature => read_feature(feature, layer)),
+    grid: read_grid(root),
+    layout: Layout { is_collection, is_multipolygon },
+  }
 }

@@ -3,7 +3,7 @@ import cli
 import io
 import system
 import ./audit
-import ./geojson { Layer, LayerFile }
+import ./geojson { Layer, LayerFile, Layout }
 import ./grid { Grid }
 import ./ledger
 import ./overlay { Outline, Overlay }
@@ -12,6 +12,9 @@ import ./sweep
 
 // The sweep isn't proved, so nothing may run it without the audit.
 claim never uses sweep.slice except [audit.checked_slice]
+
+// No output begins until the holes have been checked.
+claim before io.with_stdout(_) { Input.checked_overlay returned _ }
 
 // Prints first-time clearing, repeat clearing and regrowth, by year and by named area.
 // Each file is GeoJSON in whole meters. Repeat an option to give it several files.
@@ -38,7 +41,7 @@ Options is cli.Cli {
 type Failure = invalid_input(Text) | read_failed(Text) | write_failed(Text)
 
 // A file, whose outlines are those from `start` up to `end` in the input.
-type Source { name: Text, grid: Grid?, start: Size, end: Size }
+type Source { name: Text, grid: Grid?, layout: Layout, start: Size, end: Size }
 
 spec fn Source.can_overlay(self, other: Source) -> Bool {
   if @grid is some(own) and other.grid is some(others) { own.is_same_as(others) } else { true }
@@ -68,21 +71,37 @@ fn Input.check_grid(self, name: Str, grid: Grid) {
 fn Input.read_layer(edit self, files: [cli.File], layer: Layer) {
   for file in files {
     contents = io.read(file.path()) catch e { fail Failure.read_failed("{e}") }
-    LayerFile { outlines, grid } = geojson.read_layer(contents, layer) catch e {
+    LayerFile { outlines, grid, layout } = geojson.read_layer(contents, layer) catch e {
       fail Failure.invalid_input("{file.text()}: {e}")
     }
 
     if grid is some(named) { @check_grid(file.text(), named) }
     start = @outlines.size
     @outlines.append(outlines)
-    @sources.push(Source { name: file.text(), grid, start, end: @outlines.size })
+    @sources.push(Source { name: file.text(), grid, layout, start, end: @outlines.size })
   }
+}
+
+// A separate piece that's saved as a hole would be left out of every figure.
+fn Input.checked_overlay(self) -> Overlay {
+  claim if succeeds { result.idle_hole is none }
+
+  found = Overlay(@outlines)
+  hole = found.idle_hole else return found
+  source = @sources.first_where(source => hole.outline < source.end)
+    else panic("every outline is from a file")
+  path = source.layout.ring_path(hole.outline - source.start, hole.part, hole.ring)
+  fail Failure.invalid_input(
+    "{source.name}: \"{path}\": is a hole that takes no ground from its polygon. "
+      + "Separate pieces need a MultiPolygon"
+  )
 }
 
 fn read_input(options: Options) -> Input {
   var input = Input {}
   input.read_layer(options.territory, :territory)
   if overlay.territory_area(input.outlines).is_zero() {
+    _ = input.checked_overlay()  // If its ground was taken for a hole, that's the fault to report.
     fail Failure.invalid_input("the territory's boundary encloses no ground")
   }
 
@@ -110,7 +129,7 @@ fn warn_of_unused(source: Source, unused_outlines: [Size]) {
 
 fn run(options: Options) {
   input = read_input(options)
-  Overlay { patches, unused_outlines } = Overlay(input.outlines)
+  Overlay { patches, unused_outlines, .. } = input.checked_overlay()
   unit: report.Unit = if options.exact { :exact_square_meters } else { :rounded_hectares }
   for source in input.sources { warn_of_unused(source, unused_outlines) }
   for set_aside in ledger.set_aside_regrowth(input.outlines, patches) {

@@ -2,7 +2,7 @@
 import unicode
 import ./area { Area }
 import ./audit
-import ./cover { RingTable }
+import ./cover { Hole, HoleSurvey, RingTable }
 import ./geometry { Ring, Trapezoid }
 import ./history { History, Year }
 import ./ratio
@@ -52,6 +52,7 @@ pub data Patch { ground: Ground, area: Area }
 pub data Overlay {
   patches: List<Patch>,
   unused_outlines: List<Size>,  // The indexes of those that cover nothing in the territory.
+  idle_hole: Hole?,             // The first that encloses some ground but takes none away.
 }
 
 // Whether the ground has what an outline in this role says of it.
@@ -189,7 +190,11 @@ pub fn Overlay.new(outlines: [Outline]) -> Overlay {
 
   var areas = Map<Ground, Area>()
   var is_used = List.filled(outlines.size, false)
-  slice_territory(outlines, (trapezoid, coverage) => {
+  ring_table = RingTable(outlines)
+  var holes = HoleSurvey(ring_table)
+  audit.checked_slice(ring_table.rings, (trapezoid, windings) => {
+    holes.add(windings)  // Holes outside the territory count too.
+    coverage = coverage_of(ring_table, windings) else return
     for index in coverage.outlines { is_used[index] = true }
     add_to_patch(edit areas, coverage.ground, trapezoid)
   })
@@ -202,5 +207,5 @@ pub fn Overlay.new(outlines: [Outline]) -> Overlay {
     if not used { unused_outlines.push(index) }
   }
 
-  Overlay { patches, unused_outlines }
+  Overlay { patches, unused_outlines, idle_hole: holes.first_idle() }
 }
