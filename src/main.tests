@@ -438,3 +438,26 @@ test "a hole that's partly outside, or encloses no ground, is accepted" with sce
     ]
   })
 }
+
+test "names that differ in their kind of apostrophe are one area" with scenarios {
+  with_tool(() => {
+    var strips = List<Text>()
+    for at, name in ["Ka’apor", "Ka'apor", "Kaapor", "KA‘APOR", "Kaʼapor"] {
+      strips.push(plot(100 * at, 0, 100 * at + 100, 1000, name: name))
+    }
+
+    write_file("a", collection(strips))
+    write_file("c", collection([plot(0, 0, 500, 100)]))
+    lines = unpadded(run_command("--territory t --clearing c --areas a").stdout)
+    expect lines.filter(line => line.starts_with("==") or line.starts_with("2020")) == [
+      "== Whole territory (200.0000 ha) ==",
+      "2020 5.0000 0.0000 0.0000 0.0000 0.0000 195.0000",
+      "== Area: Ka’apor (40.0000 ha) ==",
+      "2020 4.0000 0.0000 0.0000 0.0000 0.0000 36.0000",
+      "== Area: Kaapor (10.0000 ha) ==",
+      "2020 1.0000 0.0000 0.0000 0.0000 0.0000 9.0000",
+      "== Outside the named areas (150.0000 ha) ==",
+      "2020 0.0000 0.0000 0.0000 0.0000 0.0000 150.0000",
+    ]
+  })
+}
