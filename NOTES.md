@@ -5,7 +5,6 @@
 - **What is regrowth on ground with no earlier clearing on record?** It's set aside with a warning, and a later clearing there is a first clearing. If the ground was cleared before the records begin, add a clearing outline with an earlier year.
 - **Do gardens have years?** Here a garden holds for every year. So a clearing by outsiders on ground that only later became a garden appears in the gardens' account.
 - **May named areas overlap?** Here they may, as a river basin and a village's land would. Shared ground appears in each of them, and once in the whole territory.
-- **Are Ka'apor and Ka’apor one name?** Here each kind of apostrophe makes a different area, since a language may use one as a letter. They could be joined, as differences of case are.
 
 ## Rules that must always hold
 1. Overlapping reports from one year never count the same ground twice.
@@ -24,7 +23,7 @@
 - A ring has to end at its first position. It may run either way, and one that crosses itself covers all the ground that it winds around (the nonzero rule).
 - A hole only takes ground from its own polygon. One that's given twice is refused, since neither copy takes any ground that the other doesn't. Only the first hole that's at fault is named.
 - The territory is all the ground in any of its features, and is refused if there's none.
-- Features with one name are one named area, even if they differ in case, in how an accent was typed, in invisible characters, in spaces at the ends, or in the kind or number of spaces between words. The first spelling is printed, and areas come in the order that they were given.
+- Features with one name are one named area, even if they differ in case, in how an accent was typed, in invisible characters, in spaces at the ends, or in the kind or number of spaces between words. The apostrophes ' (U+0027), ‘ (U+2018), ’ (U+2019) and ʼ (U+02BC) count as one character, but a name without one is a different name. The first spelling is printed, and areas come in the order that they were given.
 - A name has to be text with something visible in it, and can't have control characters.
 - A feature with no geometry is refused, and never skipped.
 - A year has a row even if all of its reports miss the territory. With no reports at all, `--csv` prints only its header.

@@ -22,11 +22,14 @@ pub fn Role.year(self) -> Year? {
 // An outline covers the ground that any of its polygons does.
 pub data Outline { role: Role, polygons: List<Polygon> }
 
-// Names have one key if they differ only in case, in how an accent or a space was typed, or in
-// invisible characters. A blank name's key is empty.
+// Names have one key if they differ only in case, in how an accent, a space or an apostrophe was
+// typed, or in invisible characters. A blank name's key is empty.
 pub fn name_key(name: Str) -> Text {
   visible = unicode.split_where(name, letter => unicode.is_default_ignorable(letter)).join("")
-  unicode.name_key(unicode.words(visible).join(" "))
+  folded = unicode.name_key(unicode.words(visible).join(" "))
+
+  // This comes last, since folding the case of a letter such as U+0149 can bring an apostrophe.
+  folded.replace("\u{2018}", "'").replace("\u{2019}", "'").replace("\u{2bc}", "'")
 }
 
 // Gives names that have one key the first one's spelling.
