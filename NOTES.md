@@ -1,10 +1,7 @@
 # Notes
 
 ## Open questions for the owner
-- **Which comes first when ground is reported as both cleared and regrown in one year?** A year doesn't say. The clearing stands and the regrowth is set aside with a warning, since that can never count ground twice. It may miss a real repeat clearing.
-- **What is regrowth on ground with no earlier clearing on record?** It's set aside with a warning, and a later clearing there is a first clearing. If the ground was cleared before the records begin, add a clearing outline with an earlier year.
-- **Do gardens have years?** Here a garden holds for every year. So a clearing by outsiders on ground that only later became a garden appears in the gardens' account.
-- **May named areas overlap?** Here they may, as a river basin and a village's land would. Shared ground appears in each of them, and once in the whole territory.
+None.
 
 ## Rules that must always hold
 1. Overlapping reports from one year never count the same ground twice.
@@ -17,6 +14,10 @@
 8. A ring that encloses ground is never taken for a hole that takes nothing away.
 
 ## Other rules
+- Clearing wins over regrowth in the same year. The regrowth is set aside with a warning.
+- Regrowth on ground with no earlier clearing on record is set aside with a warning, and a later clearing there is a first clearing. If the ground was cleared before the records begin, add a clearing outline with an earlier year.
+- Named areas may overlap. Shared ground appears in each of them, and once in the whole territory.
+- A garden holds for every year, for now. So a clearing on ground that only later became a garden is in the gardens' account.
 - A year has four digits, and may be written as a number or as text.
 - A coordinate is within 100,000,000 meters of zero. One with a fraction is refused, and never rounded. An altitude is ignored.
 - A grid's name that's empty names no grid, and nor does a `crs` on a feature inside a collection. A file with no features still names its grid. Leading zeros don't change an EPSG number.
