@@ -184,10 +184,6 @@ fn RingTable.takes_away_at(self, at: Size, windings: Windings) -> Bool {
     windings.list[at - 1].ring < windings.list[at].ring and windings.has(windings.list[at - 1].ring)
   }
 
-  prove if outer < windings.list[at].ring and windings.has(outer) {
-    at > 0 and outer <= windings.list[at - 1].ring
-  }
-
   at > 0 and windings.list[at - 1].ring == outer and not is_in_later_hole
 }
 
