@@ -56,7 +56,12 @@ Warnings on standard error tell of outlines that cover no ground in the territor
 **Proved,** for a trapezoid, given its shape and which rings go around it:
 - It's left out just when no polygon of the territory covers it. A hole only takes ground from its own polygon.
 - It has the clearing years, regrowth years, names and gardens of all the outlines that cover it, and of no others.
+- It marks just the rings around it as enclosing ground. It marks a hole as taking ground away just when it's in that hole, in its polygon's first ring, and in none of that polygon's other holes.
 - Adding it to a patch adds exactly its width times its mean height, and changes no other patch.
+
+**Proved,** for the input, given those marks and the grid that's recorded for each file:
+- A hole is reported just when some hole is marked as enclosing ground but not as taking any away, and the one that's reported is such a hole.
+- No two files that are accepted have different grids, and a file's grid is refused just when an earlier file has another. Reading a grid's name, and telling whether two names are one grid, are only tested.
 
 **Proved,** for the ledger, given the outlines and the patches:
 - The whole territory comes first. If there are named areas, each follows once, in the order given, and then the ground outside them.
@@ -76,8 +81,8 @@ The proofs are about runs that finish, and don't rule out a crash. They stop sho
 
 **Only tested:**
 - The sweep, and the sum that checks it.
-- The loop that hands each trapezoid to its patch, and the command that joins the proved parts.
+- The loop that hands each trapezoid to its patch and to the check of the holes, and the command that joins the proved parts.
 - Reading the files, matching the spellings of a name, and listing the outlines that miss the territory.
-- That fractions are in their lowest terms, and all the printing: the tables, both kinds of CSV and the warnings.
+- That fractions are in their lowest terms, and all the printing: the tables, both kinds of CSV, the warnings and the refusals.
 
-The tests compare exact results with two independent models, and one of those also works out the tables, the warnings and each trapezoid's account, names and history. They run a territory of 6,500 outlines and 350,000 corners, which takes about 5 seconds and 400 MB. Eight times as many outlines take about 2 minutes and 3 GB. Time grows much faster with thousands of named areas, or with tens of thousands of outlines along one north-south line.
+The tests compare exact results with two independent models, and one of those also works out the tables, the warnings, which holes are refused, and each trapezoid's account, names and history. They run a polygon with 40,000 holes, and a territory of 6,500 outlines and 350,000 corners, which takes about 5 seconds and 400 MB. Eight times as many outlines take about 2 minutes and 3 GB. Time grows much faster with thousands of named areas, or with tens of thousands of outlines along one north-south line.
