@@ -12,12 +12,16 @@ None.
 6. Ground outside the territory is never counted.
 7. No ledger is ever printed from files that name different grids.
 8. A ring that encloses ground is never taken for a hole that takes nothing away.
+9. A change is in the gardens' account just when its ground was a garden that year.
+10. Gardens' years only move ground between the two accounts. They never change any category's sum over both.
+11. Rotation balances exactly. "In use" is the sum of the four figures before it, and "In use" less "Left fallow" is the next row's "Carried over".
 
 ## Other rules
 - Clearing wins over regrowth in the same year. The regrowth is set aside with a warning.
 - Regrowth on ground with no earlier clearing on record is set aside with a warning, and a later clearing there is a first clearing. If the ground was cleared before the records begin, add a clearing outline with an earlier year.
 - Named areas may overlap. Shared ground appears in each of them, and once in the whole territory.
-- A garden holds for every year, for now. So a clearing on ground that only later became a garden is in the gardens' account.
+- Only a missing or null year leaves a garden's end open. So a garden from 1000 to 9999 is new in 1000, is left fallow in 9999, and isn't "always a garden".
+- A null `first_year` or `last_year` counts as missing for the warning about a garden's `year`. Like the other warnings, it comes each time that the file is given, and not at all if the run is refused.
 - A year has four digits, and may be written as a number or as text.
 - A coordinate is within 100,000,000 meters of zero. One with a fraction is refused, and never rounded. An altitude is ignored.
 - A grid's name that's empty names no grid, and nor does a `crs` on a feature inside a collection. A file with no features still names its grid. Leading zeros don't change an EPSG number.
