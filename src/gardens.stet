@@ -1,0 +1,78 @@
+// The years in which some ground is a garden.
+import ./history { Year }
+
+// The years from the first through the last. An end that's none is open.
+pub data Span { first: Year? = none, last: Year? = none } where is_in_order(first, last)
+
+pub fn is_in_order(first: Year?, last: Year?) -> Bool {
+  if first is some(start) and last is some(end) { start <= end } else { true }
+}
+
+// This takes any calendar year, since the one before or after a Year may not have four digits.
+pub fn Span.has(self, year: Int) -> Bool { (@first else year) <= year <= (@last else year) }
+
+// Whether some year lies between this span's end and the other's start.
+fn Span.has_gap_before(self, other: Span) -> Bool {
+  @last is some(end) and other.first is some(start) and end + 1 < start
+}
+
+// An open start comes before any other.
+fn Span.start_order(self) -> Int { @first else 0 }
+
+// Writes "..2012", "2015..2017", "2020" or "2022..".
+pub Span is Shown {
+  fn text(self) -> Text {
+    match (@first, @last) {
+      (some(first), some(last)) => if first == last { "{first}" } else { "{first}..{last}" }
+      (some(first), none) => "{first}.."
+      (none, some(last)) => "..{last}"
+      (none, none) => ".."
+    }
+  }
+}
+
+spec fn are_apart(spans: [Span]) -> Bool {
+  every later, span in spans {
+    every earlier in 0..later { spans[earlier].has_gap_before(span) }
+  }
+}
+
+pub spec fn any_has(spans: [Span], year: Int) -> Bool {
+  any span in spans { span.has(year) }
+}
+
+pub type GardenYears { pub readonly spans: List<Span> }
+  // The spans are in order, with at least one year between any two.
+  claim are_apart(@spans)
+
+// Joins the spans of all the gardens that cover some ground.
+pub fn GardenYears.new(spans: [Span]) -> GardenYears {
+  claim every year: Int { any_has(result.spans, year) == any_has(spans, year) }
+
+  var joined = List<Span>()
+  for span in spans.sorted_by(span => span.start_order()) {
+    if joined.last() is some(latest) and not latest.has_gap_before(span) {
+      joined[joined.size - 1] = Span { ..latest, last: later_end(latest.last, span.last) }
+    } else {
+      joined.push(span)
+    }
+  }
+
+  GardenYears { spans: joined }
+}
+
+fn later_end(a: Year?, b: Year?) -> Year? { max(try a, try b) }
+
+pub fn GardenYears.has(self, year: Int) -> Bool { @spans.any(span => span.has(year)) }
+
+pub fn GardenYears.is_never(self) -> Bool {
+  claim result == every year: Int { not @has(year) }
+
+  @spans.is_empty()
+}
+
+pub fn GardenYears.is_always(self) -> Bool {
+  claim result == every year: Int { @has(year) }
+
+  @spans.first() == Span {}
+}
