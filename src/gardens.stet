@@ -65,14 +65,12 @@ fn later_end(a: Year?, b: Year?) -> Year? { max(try a, try b) }
 
 pub fn GardenYears.has(self, year: Int) -> Bool { @spans.any(span => span.has(year)) }
 
-pub fn GardenYears.is_never(self) -> Bool {
-  claim result == every year: Int { not @has(year) }
+// Whether the ground is a garden in some year, or with `false`, whether it isn't in some year.
+pub fn GardenYears.is_ever(self, is_garden: Bool) -> Bool {
+  claim result == any year: Int { @has(year) == is_garden }
 
-  @spans.is_empty()
+  if is_garden { not @spans.is_empty() } else { @spans.first() != Span {} }
 }
 
-pub fn GardenYears.is_always(self) -> Bool {
-  claim result == every year: Int { @has(year) }
-
-  @spans.first() == Span {}
-}
+// Whether the ground is a garden in only some years.
+pub fn GardenYears.is_shifting(self) -> Bool { @is_ever(true) and @is_ever(false) }

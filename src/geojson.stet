@@ -1,6 +1,7 @@
 // Reads a layer of outlines from GeoJSON whose coordinates are whole meters.
 import json { Node }
 import unicode
+import ./gardens { Span }
 import ./geometry { Corner, Meters, Ring, max_meters }
 import ./grid { Grid }
 import ./history { Year }
@@ -71,7 +72,7 @@ fn read_feature(feature: Node, layer: Layer) -> Outline {
   properties = feature.at("properties")
   role: Role = match layer {
     :territory => :territory
-    :gardens => :garden
+    :gardens => :garden(Span {})
     :named_areas => :named_area(read_name(properties.at("name")))
     :clearing => :clearing(read_year(properties.at("year")))
     :regrowth => :regrowth(read_year(properties.at("year")))

@@ -24,7 +24,7 @@ test "a year may be a number or text, and a position may have an altitude" {
   expect read_layer(source, :clearing).outlines
     == [outline(:clearing(2020), ring([(0, 0), (4, 0), (0, -4)]))]
   expect read_layer(source, :regrowth).outlines[0].role == :regrowth(2020)
-  expect read_layer(source, :gardens).outlines[0].role == :garden
+  expect read_layer(source, :gardens).outlines[0].role == :garden(Span {})
 }
 
 test "a collection may hold polygons with holes and several parts" {

@@ -1,5 +1,6 @@
 // Adds up patches by year, category and named area, with the gardens in accounts of their own.
 import ./area { Area, Denominator }
+import ./gardens { Span }
 import ./history { Category, Year }
 import ./overlay { Ground, Outline, Patch }
 
@@ -16,9 +17,13 @@ fn Scope.includes(self, ground: Ground) -> Bool {
 // `areas` has one for each category, in the order of `Category.all`.
 pub data Row { year: Year, areas: List<Area> } where areas.size == Category.all.size
 
-pub type Account { pub readonly area: Area, pub readonly rows: List<Row> }
-  // In every year, the categories add up to the account's area.
-  claim every row in @rows {
+pub type Account {
+  pub readonly area: Area,        // All the ground that's in it in any year, reported or not.
+  pub readonly is_by_year: Bool,  // Whether any garden has years, so that ground may come and go.
+  pub readonly rows: List<Row>,
+}
+  // Unless it may, the categories add up to the account's area in every year.
+  claim @is_by_year or every row in @rows {
     every d: Denominator { row.total(d) == @area.numerator(d) }
   }
 
@@ -28,8 +33,13 @@ pub type Section {
   pub readonly outside_gardens: Account,
   pub readonly gardens: Account,
 }
-  // The two accounts add up to the section's area.
-  claim every d: Denominator {
+  // In every year, the two accounts add up to the section's area.
+  claim @gardens.rows.size == @outside_gardens.rows.size and every at, row in @gardens.rows {
+    every d: Denominator {
+      @outside_gardens.rows[at].total(d) + row.total(d) == @area.numerator(d)
+    }
+  }
+  claim @gardens.is_by_year or every d: Denominator {
     @outside_gardens.area.numerator(d) + @gardens.area.numerator(d) == @area.numerator(d)
   }
 
@@ -92,29 +102,65 @@ fn area_in(patches: [Patch], year: Year, category: Category) -> Area {
   area_where(patches, ground => ground.history.category(year) == category)
 }
 
-fn Row.new(patches: [Patch], year: Year) -> Row {
-  claim result.year == year and result.counts(patches)
-  claim every d: Denominator { result.total(d) == total_of(patches, d) } by {
-    categories_share_out(patches, year, d)
-  }
-
-  Row { year, areas: Category.all.map(category => area_in(patches, year, category)) }
+// The patches that are gardens in that year, or else those that aren't.
+spec fn held_in(patches: [Patch], is_garden: Bool, year: Int) -> [Patch] {
+  patches.filter(patch => patch.ground.garden_years.has(year) == is_garden)
 }
 
-fn Account.new(patches: [Patch], years: [Year]) -> Account {
-  claim result.rows.size == years.size
-  claim every at, row in result.rows { row.year == years[at] and row.counts(patches) }
-  claim every d: Denominator { result.area.numerator(d) == total_of(patches, d) }
+// The same, but in any year at all.
+spec fn ever_held(patches: [Patch], is_garden: Bool) -> [Patch] {
+  patches.filter(patch => patch.ground.garden_years.is_ever(is_garden))
+}
 
-  Account { area: area_where(patches, _ => true), rows: years.map(year => Row(patches, year)) }
+// The patches aren't filtered first, since that would copy them for each year.
+fn Row.new(patches: [Patch], is_garden: Bool, year: Year) -> Row {
+  claim result.year == year and result.counts(held_in(patches, is_garden, year))
+  claim every d: Denominator {
+    result.total(d) == total_of(held_in(patches, is_garden, year), d)
+  } by {
+    categories_share_out(held_in(patches, is_garden, year), year, d)
+  }
+
+  areas = Category.all.map(category => area_where(patches, ground => {
+    ground.garden_years.has(year) == is_garden and ground.history.category(year) == category
+  }))
+
+  Row { year, areas }
+}
+
+// The account's area in this row's year.
+pub fn Row.area(self) -> Area {
+  claim every d: Denominator { result.numerator(d) == @total(d) }
+
+  var total = Area.zero()
+  for part in @areas { total.add(part) }
+  total
+}
+
+// No patch ever moves between the accounts.
+fn are_settled(patches: [Patch]) -> Bool {
+  patches.all(patch => not patch.ground.garden_years.is_shifting())
+}
+
+fn Account.new(patches: [Patch], years: [Year], is_by_year: Bool, is_garden: Bool) -> Account {
+  proved require is_by_year or are_settled(patches)
+  claim result.years() == years and result.is_by_year == is_by_year
+  claim result.counts(patches, is_garden)
+
+  Account {
+    area: area_where(patches, ground => ground.garden_years.is_ever(is_garden)),
+    is_by_year,
+    rows: years.map(year => Row(patches, is_garden, year)),
+  }
 }
 
 spec fn Account.years(self) -> [Year] { @rows.map(row => row.year) }
 
-// The account's area and all of its rows are those of just these patches.
-spec fn Account.counts(self, patches: [Patch]) -> Bool {
-  (every d: Denominator { @area.numerator(d) == total_of(patches, d) })
-    and every row in @rows { row.counts(patches) }
+// Each row is that of just the patches that are in the account that year.
+spec fn Account.counts(self, patches: [Patch], is_garden: Bool) -> Bool {
+  (every d: Denominator {
+    @area.numerator(d) == total_of(ever_held(patches, is_garden), d)
+  }) and every row in @rows { row.counts(held_in(patches, is_garden, row.year)) }
 }
 
 // This doesn't call `Scope.includes`, so that a slip there breaks a claim.
@@ -130,21 +176,24 @@ spec fn patches_in(patches: [Patch], scope: Scope) -> [Patch] {
 spec fn Section.counts(self, patches: [Patch]) -> Bool {
   included = patches_in(patches, @scope)
   (every d: Denominator { @area.numerator(d) == total_of(included, d) })
-    and @gardens.counts(included.filter(patch => patch.ground.is_garden))
-    and @outside_gardens.counts(included.filter(patch => not patch.ground.is_garden))
+    and @gardens.counts(included, is_garden: true)
+    and @outside_gardens.counts(included, is_garden: false)
 }
 
-fn Section.new(patches: [Patch], scope: Scope, years: [Year]) -> Section {
+fn Section.new(patches: [Patch], scope: Scope, years: [Year], is_by_year: Bool) -> Section {
+  proved require is_by_year or are_settled(patches)
   claim result.scope == scope and result.counts(patches)
   claim result.gardens.years() == years and result.outside_gardens.years() == years
+  claim result.gardens.is_by_year == is_by_year and result.outside_gardens.is_by_year == is_by_year
 
   included = patches.filter(patch => scope.includes(patch.ground))
   prove identical(included[..], patches_in(patches, scope))
-  outside_gardens = Account(included.filter(patch => not patch.ground.is_garden), years)
-  gardens = Account(included.filter(patch => patch.ground.is_garden), years)
-  var total = copy outside_gardens.area
-  total.add(gardens.area)
-  Section { scope, area: total, outside_gardens, gardens }
+  Section {
+    scope,
+    area: area_where(included, _ => true),
+    outside_gardens: Account(included, years, is_by_year, is_garden: false),
+    gardens: Account(included, years, is_by_year, is_garden: true),
+  }
 }
 
 // In every year, the twelve figures of a section add up to its area, in exact square meters.
@@ -217,8 +266,18 @@ pub fn sections(outlines: [Outline], patches: [Patch]) -> List<Section> {
       and are_reported_years(section.outside_gardens.years(), outlines)
   }
 
+  spec has_years = any outline in outlines {
+    outline.role is :garden(span) and (span.first is not none or span.last is not none)
+  }
+
+  claim every section in result {
+    section.gardens.is_by_year == has_years and section.outside_gardens.is_by_year == has_years
+  }
+
+  is_by_year = outlines.any(outline => outline.role is :garden(span) and span != Span {})
+  if not is_by_year and not are_settled(patches) { panic("only gardens with years can shift") }
   years = years_of(outlines)
-  scopes_of(outlines).map(scope => Section(patches, scope, years))
+  scopes_of(outlines).map(scope => Section(patches, scope, years, is_by_year))
 }
 
 // Ground that was reported as regrown in a year, but can't be counted as regrowth.

@@ -4,7 +4,7 @@ import ./shapes { box, outline }
 // The model follows each square meter of a small world through the years, one report at a time.
 type Near = Int where 0 <= it <= 5
 type Recent = Year where 2020 <= it <= 2024
-type Mark = garden | east | west | cleared(Recent) | regrown(Recent)
+type Mark = garden(Recent?, Recent?) | east | west | cleared(Recent) | regrown(Recent)
 data Rectangle { x1: Near, y1: Near, x2: Near, y2: Near }
 
 fn Rectangle.has(self, x: Int, y: Int) -> Bool {
@@ -15,7 +15,8 @@ fn Rectangle.drawn(self, role: Role) -> Outline { outline(role, box(@x1, @y1, @x
 
 fn Mark.role(self) -> Role {
   match self {
-    :garden => :garden
+    :garden(a, b) if gardens.is_in_order(a, b) => :garden(Span { first: a, last: b })
+    :garden(a, b) => :garden(Span { first: b, last: a })
     :east => :named_area("East")
     :west => :named_area("West")
     :cleared(year) => :clearing(year)
@@ -41,11 +42,26 @@ fn model_category(marks: [Mark], year: Recent) -> Category {
   category
 }
 
-fn expect_account(account: Account, squares: [List<Mark>]) {
-  expect "{account.area.exact()}" == "{squares.size}"
+// A garden's two years may have been drawn in either order.
+fn model_is_garden(marks: [Mark], year: Int) -> Bool {
+  marks.any(mark => match mark {
+    :garden(some(a), some(b)) => min(a, b) <= year <= max(a, b)
+    :garden(some(first), none) => first <= year
+    :garden(none, some(last)) => year <= last
+    :garden(none, none) => true
+    else => false
+  })
+}
+
+fn expect_account(account: Account, squares: [List<Mark>], is_garden: Bool) {
+  years = List.filled_by(7, at => 2019 + at)
+  ever = squares.count(marks => years.any(year => model_is_garden(marks, year) == is_garden))
+  expect "{account.area.exact()}" == "{ever}"
   for row in account.rows {
+    held = squares.filter(marks => model_is_garden(marks, row.year) == is_garden)
+    expect "{row.area().exact()}" == "{held.size}"
     for at, category in Category.all {
-      expected = squares.count(marks => model_category(marks, row.year) == category)
+      expected = held.count(marks => model_category(marks, row.year) == category)
       expect "{row.areas[at].exact()}" == "{expected}"
     }
   }
@@ -70,8 +86,8 @@ fn expect_model(territory: Rectangle, marked: [(Mark, Rectangle)]) {
     })
 
     expect "{section.area.exact()}" == "{included.size}"
-    expect_account(section.gardens, included.filter(marks => marks.has(:garden)))
-    expect_account(section.outside_gardens, included.filter(marks => not marks.has(:garden)))
+    expect_account(section.gardens, included, is_garden: true)
+    expect_account(section.outside_gardens, included, is_garden: false)
   }
 }
 
@@ -103,6 +119,7 @@ test "there's a section for each name, and a row for each year with a report" {
     :clearing(2023),
     :named_area("West"),
     :clearing(2020),
+    :garden(Span { first: 2019, last: 2021 }),
     :named_area("East"),
     :named_area("West"),
   ]

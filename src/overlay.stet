@@ -3,6 +3,7 @@ import unicode
 import ./area { Area }
 import ./audit
 import ./cover { Hole, HoleSurvey, RingTable }
+import ./gardens { GardenYears, Span }
 import ./geometry { Ring, Trapezoid }
 import ./history { History, Year }
 import ./ratio
@@ -10,12 +11,12 @@ import ./windings { Windings }
 
 pub data Polygon { outer: Ring, holes: List<Ring> = [] }
 
-pub type Role = territory | garden | named_area(Text) | clearing(Year) | regrowth(Year)
+pub type Role = territory | garden(Span) | named_area(Text) | clearing(Year) | regrowth(Year)
 
 pub fn Role.year(self) -> Year? {
   match self {
     :clearing(year) | :regrowth(year) => year
-    :territory | :garden | :named_area(_) => none
+    :territory | :garden(_) | :named_area(_) => none
   }
 }
 
@@ -45,7 +46,7 @@ pub fn unify_names(edit outlines: [Outline]) {
 // All that's known about some ground in the territory.
 pub data Ground {
   history: History = History {},
-  is_garden: Bool = false,
+  garden_years: GardenYears = GardenYears([]),
   named_areas: List<Text> = [],
 }
 
@@ -58,11 +59,11 @@ pub data Overlay {
   idle_hole: Hole?,             // The first that encloses some ground but takes none away.
 }
 
-// Whether the ground has what an outline in this role says of it.
+// Whether the ground has what an outline in this role says of it. Gardens' spans are joined, so
+// those are claimed year by year instead.
 spec fn Ground.records(self, role: Role) -> Bool {
   match role {
-    :territory => true
-    :garden => @is_garden
+    :territory | :garden(_) => true
     :named_area(name) => @named_areas.has(name)
     :clearing(year) => @history.cleared.has(year)
     :regrowth(year) => @history.regrown.has(year)
@@ -73,27 +74,45 @@ spec fn has_role(outlines: [Outline], indexes: [Size], role: Role) -> Bool {
   any index in indexes { index < outlines.size and outlines[index].role == role }
 }
 
+spec fn Role.is_garden_in(self, year: Int) -> Bool { self is :garden(span) and span.has(year) }
+
+spec fn has_garden(outlines: [Outline], indexes: [Size], year: Int) -> Bool {
+  any index in indexes {
+    index < outlines.size and outlines[index].role.is_garden_in(year)
+  }
+}
+
 // The lists are sorted and have no repeats, so that ground with the same facts compares as equal.
 fn ground_under(outlines: [Outline], covering: [Size]) -> Ground {
   claim every role: Role {
-    result.records(role) == (role is :territory or has_role(outlines, covering, role))
+    result.records(role) == (role is :territory | :garden(_) or has_role(outlines, covering, role))
   }
 
-  var ground = Ground {}
+  claim every year: Int {
+    result.garden_years.has(year) == has_garden(outlines, covering, year)
+  }
+
+  var ground = Ground {}, spans = List<Span>()
   for at, index in covering {
     invariant every role: Role {
-      ground.records(role) == (role is :territory or has_role(outlines, covering[..at], role))
+      ground.records(role)
+        == (role is :territory | :garden(_) or has_role(outlines, covering[..at], role))
+    }
+
+    invariant every year: Int {
+      gardens.any_has(spans, year) == has_garden(outlines, covering[..at], year)
     }
 
     match outlines[index].role {
       :territory => {}
-      :garden => ground.is_garden = true
+      :garden(span) => spans.push(span)
       :named_area(name) => ground.named_areas.push_unique(name)
       :clearing(year) => ground.history.cleared.push_unique(year)
       :regrowth(year) => ground.history.regrown.push_unique(year)
     }
   }
 
+  ground.garden_years = GardenYears(spans)
   ground.named_areas.sort()
   ground.history.cleared.sort()
   ground.history.regrown.sort()
@@ -115,10 +134,19 @@ fn coverage_of(ring_table: RingTable, windings: Windings) -> Coverage? {
   // Ground is left out just when it's outside the territory.
   claim (result is not none) == is_covered_as(:territory, given, windings)
 
-  // It has the years, names and gardens of all the outlines that cover it, and of no others.
+  // It has the reports' years and the names of all the outlines that cover it, and of no others.
   claim if result is some(found) {
     every role: Role {
-      found.ground.records(role) == is_covered_as(role, given, windings)
+      role is :garden(_) or found.ground.records(role) == is_covered_as(role, given, windings)
+    }
+  }
+
+  // It's a garden in just the years when some garden that covers it holds.
+  claim if result is some(found) {
+    every year: Int {
+      found.ground.garden_years.has(year) == any index, outline in given {
+        outline.role.is_garden_in(year) and cover.covers(given, index, windings)
+      }
     }
   }
 

@@ -45,7 +45,7 @@ test "a territory may have overlapping parts and holes" {
     outline(:territory, box(5, 0, 20, 10)),
     outline(:clearing(2020), box(1, 1, 3, 3)),
     outline(:clearing(2020), box(4, 4, 4, 9)),
-    outline(:garden, box(4, 4, 9, 9)),
+    outline(:garden(Span {}), box(4, 4, 9, 9)),
   ]
   expect "{territory_area(outlines).exact()}" == "196"
   expect Overlay(outlines).unused_outlines == [2, 3]

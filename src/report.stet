@@ -2,6 +2,7 @@
 import csv
 import unicode { Align }
 import ./area { Area, Denominator }
+import ./gardens { GardenYears }
 import ./history { Category }
 import ./ledger { Account, Scope, Section, SetAside }
 import ./overlay { Outline }
@@ -107,6 +108,14 @@ fn list_item(name: Str) -> Text {
   if name.has(';') or name.has('"') { `"` + name.replace(`"`, `""`) + `"` } else { name }
 }
 
+fn account_label(years: GardenYears) -> Text {
+  if years.is_shifting() {
+    return "gardens " + years.spans.map(span => "{span}").join(" ")
+  }
+
+  if years.is_ever(is_garden: true) { "gardens" } else { "outside_gardens" }
+}
+
 // Writes CSV, with a row for each trapezoid. There may be millions, so they're printed one by one.
 pub fn print_trapezoids<E>(outlines: [Outline], print: fn([u8]) fails E) {
   print(byte_order_mark)
@@ -122,7 +131,7 @@ pub fn print_trapezoids<E>(outlines: [Outline], print: fn([u8]) fails E) {
     }
 
     changes = ground.history.changes().map(((year, category)) => "{year} {category.name}")
-    writer.write_cell(if ground.is_garden { "gardens" } else { "outside_gardens" })
+    writer.write_cell(account_label(ground.garden_years))
     writer.write_cell(ground.named_areas.map(name => list_item(name)).join("; "))
     writer.write_cell(changes.join("; "))
     writer.end_row()
