@@ -57,6 +57,20 @@ fn read_year(node: Node) -> Year {
   fail node.error("must be a year of four digits")
 }
 
+fn read_end(node: Node) -> Year? {
+  if node.has_value() { read_year(node) } else { none }
+}
+
+fn read_span(properties: Node) -> Span {
+  first = read_end(properties.at("first_year"))
+  last = read_end(properties.at("last_year"))
+  if not gardens.is_in_order(first, last) {
+    fail properties.at("last_year").error("can't be before first_year")
+  }
+
+  Span { first, last }
+}
+
 fn read_name(node: Node) -> Text {
   written = node.text()
   name = unicode.trim(written)
@@ -72,7 +86,7 @@ fn read_feature(feature: Node, layer: Layer) -> Outline {
   properties = feature.at("properties")
   role: Role = match layer {
     :territory => :territory
-    :gardens => :garden(Span {})
+    :gardens => :garden(read_span(properties))
     :named_areas => :named_area(read_name(properties.at("name")))
     :clearing => :clearing(read_year(properties.at("year")))
     :regrowth => :regrowth(read_year(properties.at("year")))

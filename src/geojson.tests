@@ -76,6 +76,25 @@ test "a report needs a year, and a named area a name" {
     == "properties.name can't have control characters"
 }
 
+test "a garden's first and last years are written as any year is" {
+  year = each("2020", "2020.0", `"2020"`)
+  source = feature(`{"first_year":` + year + `,"last_year":` + year + `}`, "[{triangle}]")
+  expect read_layer(source, :gardens).outlines[0].role == :garden(Span { first: 2020, last: 2020 })
+}
+
+test "a first or last year that isn't a year is refused, but only on a garden" {
+  name = each("first_year", "last_year")
+  value = each("0", "999", "10000", "2020.5", `""`, `"null"`, `"2020-08-01"`, "false", "[]", `{}`)
+  source = feature(`{"year":2020,"` + name + `":` + value + `}`, "[{triangle}]")
+  expect refusal(source, :gardens) == "properties.{name} must be a year of four digits"
+  expect refusal(source, :clearing) == "accepted"
+}
+
+test "a garden needs no properties" {
+  source = feature(each("null", "[]", "7", `{"first_year":null,"last_year":null}`), "[{triangle}]")
+  expect read_layer(source, :gardens).outlines[0].role == :garden(Span {})
+}
+
 test "a name that shows nothing is blank" {
   expect refusal(feature(`{"name":"\u200b \ufeff"}`, "[{triangle}]"), :named_areas)
     == "properties.name can't be blank"

@@ -22,7 +22,7 @@ data Options {
   territory: List<cli.File>,  // the territory's boundary (required)
   clearing: List<cli.File>,   // clearing outlines, each with a "year"
   regrowth: List<cli.File>,   // regrowth outlines, each with a "year"
-  gardens: List<cli.File>,    // the community's own gardens
+  gardens: List<cli.File>,    // the community's gardens, with any "first_year" and "last_year"
   areas: List<cli.File>,      // named areas, each with a "name"
   exact: Bool,                // print exact square meters, in place of rounded hectares
   csv: Bool,                  // print CSV, for a spreadsheet

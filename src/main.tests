@@ -461,3 +461,163 @@ test "names that differ in their kind of apostrophe are one area" with scenarios
     ]
   })
 }
+
+// `properties` are the members of a JSON object, without its braces.
+fn garden(west: Int, south: Int, east: Int, north: Int, properties: Str = "") -> Text {
+  plot(west, south, east, north).replace(`"year":2020,"name":"A"`, properties)
+}
+
+test "ground takes its history along as it enters and leaves the gardens" with scenarios {
+  with_tool(() => {
+    write_file("c", collection([
+      plot(0, 0, 500, 500, 2015),
+      plot(1000, 0, 1100, 100, 2015),
+      plot(0, 0, 200, 200, 2022),
+      plot(1000, 0, 1300, 100, 2022),
+    ]))
+    write_file("r", collection([plot(1000, 0, 1100, 100, 2019)]))
+    write_file("g", collection([
+      garden(0, 0, 200, 200, `"first_year":"2022","last_year":null`),
+      garden(1000, 0, 1100, 100, `"first_year":2015,"last_year":2017`),
+    ]))
+    stdout = """
+      == Whole territory (200.0000 ha) ==
+
+      Outside gardens: area by year
+      Year   First clearing  Repeat clearing  Regrowth  Still cleared  Still regrowing  Never cleared      Area
+      2015          25.0000           0.0000    0.0000         0.0000           0.0000       174.0000  199.0000
+      2019           0.0000           0.0000    1.0000        25.0000           0.0000       174.0000  200.0000
+      2022           2.0000           1.0000    0.0000        21.0000           0.0000       172.0000  196.0000
+      Total         27.0000           1.0000    1.0000
+
+      Community gardens: area by year
+      Year   First clearing  Repeat clearing  Regrowth  Still cleared  Still regrowing  Never cleared    Area
+      2015           1.0000           0.0000    0.0000         0.0000           0.0000         0.0000  1.0000
+      2019           0.0000           0.0000    0.0000         0.0000           0.0000         0.0000  0.0000
+      2022           0.0000           0.0000    0.0000         4.0000           0.0000         0.0000  4.0000
+      Total          1.0000           0.0000    0.0000
+
+      """
+    expect run_command("--territory t --clearing c --regrowth r --gardens g")
+      == CommandResult { stdout }
+  })
+}
+
+test "in --csv, a row's total is its account's area that year" with scenarios {
+  with_tool(() => {
+    write_file("c", collection([
+      plot(0, 0, 100, 100, 2019),
+      plot(0, 0, 200, 100, 2020),
+      plot(0, 0, 400, 100, 2021),
+    ]))
+    write_file("g", collection([
+      garden(0, 0, 200, 100, `"last_year":2020`),
+      garden(100, 0, 300, 100, `"first_year":2020,"last_year":2021`),
+      garden(900, 0, 1000, 100),
+    ]))
+    stdout = """
+      \u{feff}scope,name,account,year,first_clearing_ha,repeat_clearing_ha,regrowth_ha,still_cleared_ha,still_regrowing_ha,never_cleared_ha,total_ha
+      territory,,outside_gardens,2019,0.0000,0.0000,0.0000,0.0000,0.0000,197.0000,197.0000
+      territory,,outside_gardens,2020,0.0000,0.0000,0.0000,0.0000,0.0000,196.0000,196.0000
+      territory,,outside_gardens,2021,1.0000,0.0000,0.0000,1.0000,0.0000,195.0000,197.0000
+      territory,,gardens,2019,1.0000,0.0000,0.0000,0.0000,0.0000,2.0000,3.0000
+      territory,,gardens,2020,1.0000,0.0000,0.0000,1.0000,0.0000,2.0000,4.0000
+      territory,,gardens,2021,1.0000,0.0000,0.0000,1.0000,0.0000,1.0000,3.0000
+
+      """
+    expect run_command("--territory t --clearing c --gardens g --csv") == CommandResult { stdout }
+  })
+}
+
+test "--trapezoids lists the years of ground that's only sometimes a garden" with scenarios {
+  with_tool(() => {
+    write_file("c", collection([plot(0, 0, 100, 1000, 2016)]))
+    write_file("g", collection([
+      garden(0, 0, 100, 1000, `"first_year":2022`),
+      garden(0, 0, 100, 1000, `"first_year":2015,"last_year":2016`),
+      garden(0, 0, 100, 1000, `"first_year":2020,"last_year":2020`),
+      garden(0, 0, 100, 1000, `"first_year":2017,"last_year":2017`),
+      garden(0, 0, 100, 1000, `"last_year":2012`),
+      garden(0, 0, 100, 1000, `"first_year":2023,"last_year":2024`),
+      garden(100, 0, 200, 1000, `"last_year":2019`),
+      garden(100, 0, 200, 1000, `"first_year":2020`),
+    ]))
+    stdout = """
+      \u{feff}west,east,southwest,southeast,northwest,northeast,account,named_areas,history
+      0,100,0,0,1000,1000,gardens ..2012 2015..2017 2020 2022..,,2016 first_clearing
+      100,200,0,0,1000,1000,gardens,,
+      200,2000,0,0,1000,1000,outside_gardens,,
+
+      """
+    expect run_command("--territory t --clearing c --gardens g --trapezoids")
+      == CommandResult { stdout }
+  })
+}
+
+test "an account is none only if it has no ground in any year, reported or not" with scenarios {
+  with_tool(() => {
+    write_file("c", collection([plot(0, 0, 500, 500, 2015)]))
+    write_file("g", collection([garden(0, 0, 200, 200, `"first_year":2022,"last_year":2024`)]))
+    stdout = """
+      == Whole territory (200.0000 ha) ==
+
+      Outside gardens: area by year
+      Year   First clearing  Repeat clearing  Regrowth  Still cleared  Still regrowing  Never cleared      Area
+      2015          25.0000           0.0000    0.0000         0.0000           0.0000       175.0000  200.0000
+      Total         25.0000           0.0000    0.0000
+
+      Community gardens: area by year
+      Year   First clearing  Repeat clearing  Regrowth  Still cleared  Still regrowing  Never cleared    Area
+      2015           0.0000           0.0000    0.0000         0.0000           0.0000         0.0000  0.0000
+      Total          0.0000           0.0000    0.0000
+
+      == Area: Upper River (100.0000 ha) ==
+
+      Outside gardens: area by year
+      Year   First clearing  Repeat clearing  Regrowth  Still cleared  Still regrowing  Never cleared      Area
+      2015          25.0000           0.0000    0.0000         0.0000           0.0000        75.0000  100.0000
+      Total         25.0000           0.0000    0.0000
+
+      Community gardens: area by year
+      Year   First clearing  Repeat clearing  Regrowth  Still cleared  Still regrowing  Never cleared    Area
+      2015           0.0000           0.0000    0.0000         0.0000           0.0000         0.0000  0.0000
+      Total          0.0000           0.0000    0.0000
+
+      == Outside the named areas (100.0000 ha) ==
+
+      Outside gardens: area by year
+      Year   First clearing  Repeat clearing  Regrowth  Still cleared  Still regrowing  Never cleared      Area
+      2015           0.0000           0.0000    0.0000         0.0000           0.0000       100.0000  100.0000
+      Total          0.0000           0.0000    0.0000
+
+      Community gardens: none
+
+      """
+    expect run_command("--territory t --clearing c --gardens g --areas a")
+      == CommandResult { stdout }
+  })
+}
+
+test "areas are by year if any garden has years, even if no ground ever moves" with scenarios {
+  with_tool(() => {
+    by_year = "area by year\nNo clearing or regrowth was reported.\n"
+    write_file("far", garden(3000, 0, 3100, 100, `"first_year":2020`))
+    expect run_command("--territory t --gardens far").stdout
+      .ends_with("Outside gardens: {by_year}\nCommunity gardens: none\n")
+
+    write_file("old", garden(0, 0, 2000, 1000, `"last_year":2019`))
+    write_file("new", garden(0, 0, 2000, 1000, `"first_year":2020`))
+    expect run_command("--territory t --gardens old --gardens new").stdout
+      .ends_with("Outside gardens: none\n\nCommunity gardens: {by_year}")
+  })
+}
+
+test "a garden that ends before it begins is refused" with scenarios {
+  with_tool(() => {
+    write_file("g", collection([garden(0, 0, 200, 200, `"first_year":2022,"last_year":2021`)]))
+    for output in outputs {
+      expect run_command("--territory t --gardens g {output}")
+        == failure(1, `g: "features[0].properties.last_year": can't be before first_year`)
+    }
+  })
+}

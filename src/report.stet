@@ -52,13 +52,21 @@ fn totals(account: Account) -> List<Area> {
 
 fn account_table(heading: Str, account: Account, unit: Unit) -> Text {
   if account.area.is_zero() { return "{heading}: none\n" }
-  caption = "{heading}: {unit.quantity(account.area)}\n"
+  size = if account.is_by_year { "area by year" } else { unit.quantity(account.area) }
+  caption = "{heading}: {size}\n"
   if account.rows.is_empty() { return caption + "No clearing or regrowth was reported.\n" }
 
-  var lines: List<List<Text>> = [labeled("Year", Category.all.map(category => "{category.title}"))]
-  for row in account.rows { lines.push(labeled("{row.year}", unit.figures(row.areas))) }
+  var titles = Category.all.map(category => "{category.title}")
+  if account.is_by_year { titles.push("Area") }
+  var lines: List<List<Text>> = [labeled("Year", titles)]
+  for row in account.rows {
+    var figures = unit.figures(row.areas)
+    if account.is_by_year { figures.push(unit.figure(row.area())) }
+    lines.push(labeled("{row.year}", figures))
+  }
+
   lines.push(labeled("Total", unit.figures(totals(account))))
-  caption + unicode.format_table(lines, [Align.left] + Category.all.map(_ => Align.right))
+  caption + unicode.format_table(lines, [Align.left] + titles.map(_ => Align.right))
 }
 
 fn labeled(label: Text, cells: [Text]) -> List<Text> { [label] + cells }
@@ -76,8 +84,11 @@ pub fn tables(sections: [Section], unit: Unit) -> Text {
 
 fn write_account(edit writer: csv.Writer, scope: Scope, label: Text, account: Account, unit: Unit) {
   name: Text = if scope is :named_area(given) { given } else { "" }
-  total = unit.figure(account.area)
+
+  // An exact figure is slow to work out, so one that's the same in every row is reused.
+  fixed_total: Text? = if account.is_by_year { none } else { unit.figure(account.area) }
   for row in account.rows {
+    total = fixed_total else unit.figure(row.area())
     labels: List<Text> = [scope_kind(scope), name, label, "{row.year}"]
     writer.write_row(labels + unit.figures(row.areas) + [total])
   }
