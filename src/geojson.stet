@@ -71,6 +71,14 @@ fn read_span(properties: Node) -> Span {
   Span { first, last }
 }
 
+// Whoever gave a garden only a `year` probably meant it to count.
+fn has_only_year(garden: Node) -> Bool {
+  properties = garden.at("properties")
+  properties.at("year").has_value()
+    and not properties.at("first_year").has_value()
+    and not properties.at("last_year").has_value()
+}
+
 fn read_name(node: Node) -> Text {
   written = node.text()
   name = unicode.trim(written)
@@ -114,6 +122,7 @@ pub data LayerFile {
   outlines: List<Outline>,  // One for each feature, in order.
   grid: Grid?,
   layout: Layout,
+  has_ignored_year: Bool,  // Whether some garden has a `year`, but no first or last.
 }
 
 pub fn read_layer(source: [u8], layer: Layer) -> LayerFile {
@@ -132,5 +141,6 @@ pub fn read_layer(source: [u8], layer: Layer) -> LayerFile {
     outlines: features.map(feature => read_feature(feature, layer)),
     grid: read_grid(root),
     layout: Layout { is_collection, is_multipolygon },
+    has_ignored_year: layer is :gardens and features.any(has_only_year),
   }
 }

@@ -41,7 +41,14 @@ Options is cli.Cli {
 type Failure = invalid_input(Text) | read_failed(Text) | write_failed(Text)
 
 // A file, whose outlines are those from `start` up to `end` in the input.
-type Source { name: Text, grid: Grid?, layout: Layout, start: Size, end: Size }
+type Source {
+  name: Text,
+  grid: Grid?,
+  layout: Layout,
+  has_ignored_year: Bool,
+  start: Size,
+  end: Size,
+}
 
 spec fn Source.can_overlay(self, other: Source) -> Bool {
   if @grid is some(own) and other.grid is some(others) { own.is_same_as(others) } else { true }
@@ -71,14 +78,17 @@ fn Input.check_grid(self, name: Str, grid: Grid) {
 fn Input.read_layer(edit self, files: [cli.File], layer: Layer) {
   for file in files {
     contents = io.read(file.path()) catch e { fail Failure.read_failed("{e}") }
-    LayerFile { outlines, grid, layout } = geojson.read_layer(contents, layer) catch e {
+    LayerFile { outlines, grid, layout, has_ignored_year } = geojson.read_layer(
+      contents, layer,
+    ) catch e {
       fail Failure.invalid_input("{file.text()}: {e}")
     }
 
     if grid is some(named) { @check_grid(file.text(), named) }
     start = @outlines.size
     @outlines.append(outlines)
-    @sources.push(Source { name: file.text(), grid, layout, start, end: @outlines.size })
+    end = @outlines.size
+    @sources.push(Source { name: file.text(), grid, layout, has_ignored_year, start, end })
   }
 }
 
@@ -127,11 +137,23 @@ fn warn_of_unused(source: Source, unused_outlines: [Size]) {
   )
 }
 
+fn warn_of_ignored_year(source: Source) {
+  if not source.has_ignored_year { return }
+  warn(
+    "{source.name}: a garden's year is ignored, so one with no first_year or last_year "
+      + "holds for every year"
+  )
+}
+
 fn run(options: Options) {
   input = read_input(options)
   Overlay { patches, unused_outlines, .. } = input.checked_overlay()
   unit: report.Unit = if options.exact { :exact_square_meters } else { :rounded_hectares }
-  for source in input.sources { warn_of_unused(source, unused_outlines) }
+  for source in input.sources {
+    warn_of_ignored_year(source)
+    warn_of_unused(source, unused_outlines)
+  }
+
   for set_aside in ledger.set_aside_regrowth(input.outlines, patches) {
     for message in report.warnings(set_aside, unit) { warn(message) }
   }

@@ -621,3 +621,36 @@ test "a garden that ends before it begins is refused" with scenarios {
     }
   })
 }
+
+fn ignored_year(file: Str) -> Text {
+  "forest-ledger: warning: {file}: a garden's year is ignored, so one with no first_year or "
+    + "last_year holds for every year\n"
+}
+
+test "each file with gardens that have only a year gets one warning" with scenarios {
+  with_tool(() => {
+    dated = garden(100, 100, 300, 300, `"year":2022`)
+    write_file("twice", collection([garden(100, 100, 300, 300), dated, dated]))
+    write_file(
+      "nulls",
+      garden(100, 100, 300, 300, `"year":"old","first_year":null,"last_year":null`),
+    )
+    stderr = ignored_year("twice") + ignored_year("nulls")
+    expect run_command("{every_layer} --gardens twice --gardens nulls")
+      == CommandResult { stdout: example_ledger, stderr }
+  })
+}
+
+test "that warning goes by each garden's own properties" with scenarios {
+  with_tool(() => {
+    quiet: List<Text> = [
+      garden(0, 0, 100, 100, `"year":null`),
+      garden(0, 0, 100, 100, `"year":2022,"first_year":2020`),
+      garden(0, 0, 100, 100, `"year":2022,"last_year":2020`),
+    ]
+    write_file("g", collection(quiet))
+    expect run_command("--territory t --gardens g").stderr == ""
+    write_file("g", collection(quiet + [garden(0, 0, 100, 100, `"year":2022`)]))
+    expect run_command("--territory t --gardens g").stderr == ignored_year("g")
+  })
+}
