@@ -25,18 +25,23 @@ fn History.last_clearing_before(self, year: Year) -> Year? {
   @cleared.filter(earlier => earlier < year).max()
 }
 
+// How ground lies between one year's reports and the next's.
+pub type Condition = never_cleared | regrowing | cleared
+
+// How the ground lay after the reports of earlier years. This year's don't count.
+pub fn History.condition_before(self, year: Year) -> Condition {
+  last_clearing = @last_clearing_before(year) else return :never_cleared
+  if @regrown.any(regrown => last_clearing < regrown < year) { :regrowing } else { :cleared }
+}
+
 // Regrowth only counts in a year after a clearing, and with no clearing reported beside it.
 pub fn History.category(self, year: Year) -> Category {
   is_cleared = @cleared.has(year)
-  last_clearing = @last_clearing_before(year) else {
-    return if is_cleared { :first_clearing } else { :never_cleared }
+  match @condition_before(year) {
+    :never_cleared => if is_cleared { :first_clearing } else { :never_cleared }
+    :regrowing => if is_cleared { :repeat_clearing } else { :still_regrowing }
+    :cleared => if @regrown.has(year) and not is_cleared { :regrowth } else { :still_cleared }
   }
-
-  if @regrown.any(regrown => last_clearing < regrown < year) {
-    return if is_cleared { :repeat_clearing } else { :still_regrowing }
-  }
-
-  if @regrown.has(year) and not is_cleared { :regrowth } else { :still_cleared }
 }
 
 // Lists the clearings and regrowths that count, from the earliest.
@@ -112,4 +117,26 @@ pub proof fn categories_agree_with_reports(history: History, year: Year) {
     :still_regrowing => not history.cleared.has(year)
     :never_cleared => every cleared in history.cleared { cleared > year }
   }
+}
+
+// Ground begins a year as the ledger left it the year before.
+pub proof fn condition_follows_category(history: History, previous: Year, year: Year) {
+  require previous + 1 == year
+  claim history.condition_before(year) == match history.category(previous) {
+    :never_cleared => Condition.never_cleared
+    :regrowth | :still_regrowing => Condition.regrowing
+    :first_clearing | :repeat_clearing | :still_cleared => Condition.cleared
+  }
+}
+
+// So the clearing that opens a garden never hides what was there before it.
+pub proof fn only_earlier_reports_decide_condition(a: History, b: History, year: Year) {
+  require every earlier: Year {
+    if earlier < year {
+      a.cleared.has(earlier) == b.cleared.has(earlier)
+        and a.regrown.has(earlier) == b.regrown.has(earlier)
+    }
+  }
+
+  claim a.condition_before(year) == b.condition_before(year)
 }

@@ -6,7 +6,7 @@ import ./overlay { Ground, Outline, Patch }
 
 pub type Scope = whole_territory | named_area(Text) | outside_named_areas
 
-fn Scope.includes(self, ground: Ground) -> Bool {
+pub fn Scope.includes(self, ground: Ground) -> Bool {
   match self {
     :whole_territory => true
     :named_area(name) => ground.named_areas.has(name)
@@ -43,7 +43,7 @@ pub type Section {
     @outside_gardens.area.numerator(d) + @gardens.area.numerator(d) == @area.numerator(d)
   }
 
-fn area_where(patches: [Patch], counts: pure fn(Ground) -> Bool) -> Area {
+pub fn area_where(patches: [Patch], counts: pure fn(Ground) -> Bool) -> Area {
   claim every d: Denominator {
     result.numerator(d)
       == patches.sum(patch => if counts(patch.ground) { patch.area.numerator(d) } else { 0 })
@@ -57,7 +57,7 @@ fn area_where(patches: [Patch], counts: pure fn(Ground) -> Bool) -> Area {
   total
 }
 
-spec fn total_of(patches: [Patch], d: Denominator) -> Int {
+pub spec fn total_of(patches: [Patch], d: Denominator) -> Int {
   patches.sum(patch => patch.area.numerator(d))
 }
 
@@ -164,7 +164,7 @@ spec fn Account.counts(self, patches: [Patch], is_garden: Bool) -> Bool {
 }
 
 // This doesn't call `Scope.includes`, so that a slip there breaks a claim.
-spec fn patches_in(patches: [Patch], scope: Scope) -> [Patch] {
+pub spec fn patches_in(patches: [Patch], scope: Scope) -> [Patch] {
   match scope {
     :whole_territory => patches
     :named_area(name) => patches.filter(patch => patch.ground.named_areas.has(name))
@@ -237,13 +237,13 @@ spec fn named_scopes(outlines: [Outline]) -> [Scope] {
   if earlier.has(:named_area(name)) { earlier } else { earlier + [Scope.named_area(name)] }
 }
 
-spec fn listed_scopes(outlines: [Outline]) -> [Scope] {
+pub spec fn listed_scopes(outlines: [Outline]) -> [Scope] {
   named = named_scopes(outlines)
   if named.size == 0 { return [:whole_territory] }
   [Scope.whole_territory] + named + [Scope.outside_named_areas]
 }
 
-fn scopes_of(outlines: [Outline]) -> List<Scope> {
+pub fn scopes_of(outlines: [Outline]) -> List<Scope> {
   claim result == listed_scopes(outlines)
 
   var scopes: List<Scope> = [:whole_territory]
