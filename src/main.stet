@@ -6,8 +6,9 @@ import ./audit
 import ./geojson { Layer, LayerFile, Layout }
 import ./grid { Grid }
 import ./ledger
-import ./overlay { Outline, Overlay }
+import ./overlay { Outline, Overlay, Patch }
 import ./report
+import ./rotation
 import ./sweep
 
 // The sweep isn't proved, so nothing may run it without the audit.
@@ -27,7 +28,10 @@ data Options {
   exact: Bool,                // print exact square meters, in place of rounded hectares
   csv: Bool,                  // print CSV, for a spreadsheet
   trapezoids: Bool,           // print each trapezoid and its history as CSV, and no ledger
-} where territory.size > 0, "--territory is required"
+  rotation: Bool,             // print the gardens' rotation, and no ledger
+}
+  where territory.size > 0, "--territory is required",
+    not (rotation and trapezoids), "--rotation can't be used with --trapezoids"
 
 Options is cli.Cli {
   territory as "--territory FILE"
@@ -145,6 +149,17 @@ fn warn_of_ignored_year(source: Source) {
   )
 }
 
+fn summary(options: Options, outlines: [Outline], patches: [Patch], unit: report.Unit) -> Text {
+  if options.rotation {
+    sections = rotation.sections(outlines, patches)
+    if options.csv { return report.rotation_spreadsheet(sections, unit) }
+    return report.rotation_tables(sections, unit)
+  }
+
+  sections = ledger.sections(outlines, patches)
+  if options.csv { report.spreadsheet(sections, unit) } else { report.tables(sections, unit) }
+}
+
 fn run(options: Options) {
   input = read_input(options)
   Overlay { patches, unused_outlines, .. } = input.checked_overlay()
@@ -160,10 +175,7 @@ fn run(options: Options) {
 
   io.with_stdout(print => {
     if options.trapezoids { return report.print_trapezoids(input.outlines, print) }
-    sections = ledger.sections(input.outlines, patches)
-    print(
-      if options.csv { report.spreadsheet(sections, unit) } else { report.tables(sections, unit) }
-    )
+    print(summary(options, input.outlines, patches, unit))
   }) catch e {
     fail Failure.write_failed("the output is incomplete: {e.text()}")
   }

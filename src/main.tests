@@ -290,7 +290,7 @@ const grid_names: List<List<Text>> = [
   ["epsg"],
 ]
 
-const outputs: List<Text> = ["", "--exact", "--csv", "--trapezoids"]
+const outputs: List<Text> = ["", "--exact", "--csv", "--trapezoids", "--rotation"]
 const layers: List<Text> = ["--territory", "--clearing", "--regrowth", "--gardens", "--areas"]
 
 test "two names are one grid just when they're in one row" with scenarios {
@@ -332,7 +332,7 @@ test "a file with no text at its top level's crs.properties.name goes with any g
 }
 
 type LayerIndex = Int where 0 <= it < 5
-type OutputIndex = Int where 0 <= it < 4
+type OutputIndex = Int where 0 <= it < 5
 type FileShape = lone_feature | one_feature | no_features
 type GridRow = Int where 0 <= it < 2
 type Spelling = Int where 0 <= it < 3
@@ -652,5 +652,105 @@ test "that warning goes by each garden's own properties" with scenarios {
     expect run_command("--territory t --gardens g").stderr == ""
     write_file("g", collection(quiet + [garden(0, 0, 100, 100, `"year":2022`)]))
     expect run_command("--territory t --gardens g").stderr == ignored_year("g")
+  })
+}
+
+test "--rotation prints a table for each section" with scenarios {
+  with_tool(() => {
+    write_file("c", collection([
+      plot(0, 0, 200, 100, 2010),
+      plot(1000, 0, 1500, 500, 2015),
+      plot(0, 0, 300, 100, 2020),
+    ]))
+    write_file("r", collection([plot(0, 0, 200, 100, 2016), plot(1000, 0, 1200, 200, 2020)]))
+    write_file("g", collection([
+      garden(0, 0, 200, 100, `"first_year":2010,"last_year":2012`),
+      garden(100, 0, 200, 100, `"first_year":2013,"last_year":2013`),
+      garden(0, 0, 300, 100, `"first_year":2020`),
+      garden(1000, 0, 1200, 200, `"first_year":2020,"last_year":2022`),
+    ]))
+    stdout = """
+      == Whole territory (200.0000 ha) ==
+
+      Year  Carried over  From never cleared  From regrowing  From cleared  In use  Left fallow
+      2010        0.0000              2.0000          0.0000        0.0000  2.0000       0.0000
+      2012        2.0000              0.0000          0.0000        0.0000  2.0000       1.0000
+      2013        1.0000              0.0000          0.0000        0.0000  1.0000       1.0000
+      2020        0.0000              1.0000          2.0000        4.0000  7.0000       0.0000
+      2022        7.0000              0.0000          0.0000        0.0000  7.0000       4.0000
+
+      == Area: Upper River (100.0000 ha) ==
+
+      Year  Carried over  From never cleared  From regrowing  From cleared  In use  Left fallow
+      2010        0.0000              2.0000          0.0000        0.0000  2.0000       0.0000
+      2012        2.0000              0.0000          0.0000        0.0000  2.0000       1.0000
+      2013        1.0000              0.0000          0.0000        0.0000  1.0000       1.0000
+      2020        0.0000              1.0000          2.0000        0.0000  3.0000       0.0000
+      2022        3.0000              0.0000          0.0000        0.0000  3.0000       0.0000
+
+      == Outside the named areas (100.0000 ha) ==
+
+      Year  Carried over  From never cleared  From regrowing  From cleared  In use  Left fallow
+      2010        0.0000              0.0000          0.0000        0.0000  0.0000       0.0000
+      2012        0.0000              0.0000          0.0000        0.0000  0.0000       0.0000
+      2013        0.0000              0.0000          0.0000        0.0000  0.0000       0.0000
+      2020        0.0000              0.0000          0.0000        4.0000  4.0000       0.0000
+      2022        4.0000              0.0000          0.0000        0.0000  4.0000       4.0000
+
+      """
+    expect run_command("{every_layer} --rotation") == CommandResult { stdout }
+  })
+}
+
+test "--rotation writes exact CSV, with rows for a garden that misses the territory"
+    with scenarios {
+  with_tool(() => {
+    write_file("c", collection([feature("[[[0,0],[300,0],[0,100],[0,0]]]", 2018)]))
+    write_file("g", collection([
+      garden(0, 0, 100, 100, `"first_year":2020,"last_year":2021`),
+      garden(0, 0, 100, 100, `"first_year":2020,"last_year":2020`),
+      garden(500, 0, 550, 100),
+      garden(3000, 0, 3100, 100, `"first_year":2025`),
+    ]))
+    stdout = """
+      \u{feff}scope,name,year,carried_over_m2,from_never_cleared_m2,from_regrowing_m2,from_cleared_m2,in_use_m2,left_fallow_m2
+      territory,,2020,5000,1666 2/3,0,8333 1/3,15000,0
+      territory,,2021,15000,0,0,0,15000,10000
+      territory,,2025,5000,0,0,0,5000,0
+
+      """
+    stderr = "forest-ledger: warning: g: no ground in the territory is covered by "
+      + "1 of its 4 outlines, starting with features[3]\n"
+    expect run_command("--territory t --clearing c --gardens g --rotation --csv --exact")
+      == CommandResult { stdout, stderr }
+  })
+}
+
+test "--rotation has no rows if no garden has years" with scenarios {
+  with_tool(() => {
+    write_file("c", collection([plot(0, 0, 500, 500, 2015)]))
+    write_file("g", collection([garden(0, 0, 200, 200, `"year":2022`)]))
+    command = "--territory t --clearing c --gardens g --rotation"
+    stdout = "== Whole territory (200.0000 ha) ==\n\nNo garden has years.\n"
+    expect run_command(command) == CommandResult { stdout, stderr: ignored_year("g") }
+    expect run_command("{command} --csv").stdout
+      == "\u{feff}scope,name,year,carried_over_ha,from_never_cleared_ha,from_regrowing_ha,"
+        + "from_cleared_ha,in_use_ha,left_fallow_ha\n"
+  })
+}
+
+test "the rotation's CSV keeps a spreadsheet from changing an area's name" with scenarios {
+  with_tool(() => {
+    write_file("a", areas.replace("Upper River", "007"))
+    write_file("g", garden(0, 0, 100, 100, `"first_year":2020`))
+    expect run_command("{every_layer} --rotation --csv").stdout.contains("'007")
+  })
+}
+
+test "--rotation with --trapezoids is a wrong option" with scenarios {
+  with_tool(() => {
+    outcome = run_command("{every_layer} --rotation --trapezoids")
+    expect outcome.exit_code == 2 and outcome.stdout == ""
+    expect outcome.stderr.contains("--rotation can't be used with --trapezoids")
   })
 }

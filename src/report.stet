@@ -6,6 +6,7 @@ import ./gardens { GardenYears }
 import ./history { Category }
 import ./ledger { Account, Scope, Section, SetAside }
 import ./overlay { Outline }
+import ./rotation { Column }
 
 const byte_order_mark = "\u{feff}"  // Without it, Excel garbles the accents in a CSV file's names.
 
@@ -32,6 +33,10 @@ fn title(scope: Scope) -> Text {
     :named_area(name) => "Area: {name}"
     :outside_named_areas => "Outside the named areas"
   }
+}
+
+fn banner(scope: Scope, area: Area, unit: Unit) -> Text {
+  "== {title(scope)} ({unit.quantity(area)}) ==\n"
 }
 
 fn total_over_years(account: Account, category: Category) -> Area {
@@ -74,7 +79,7 @@ fn labeled(label: Text, cells: [Text]) -> List<Text> { [label] + cells }
 pub fn tables(sections: [Section], unit: Unit) -> Text {
   var blocks = List<Text>()
   for section in sections {
-    blocks.push("== {title(section.scope)} ({unit.quantity(section.area)}) ==\n")
+    blocks.push(banner(section.scope, section.area, unit))
     blocks.push(account_table("Outside gardens", section.outside_gardens, unit))
     blocks.push(account_table("Community gardens", section.gardens, unit))
   }
@@ -83,13 +88,11 @@ pub fn tables(sections: [Section], unit: Unit) -> Text {
 }
 
 fn write_account(edit writer: csv.Writer, scope: Scope, label: Text, account: Account, unit: Unit) {
-  name: Text = if scope is :named_area(given) { given } else { "" }
-
   // An exact figure is slow to work out, so one that's the same in every row is reused.
   fixed_total: Text? = if account.is_by_year { none } else { unit.figure(account.area) }
   for row in account.rows {
     total = fixed_total else unit.figure(row.area())
-    labels: List<Text> = [scope_kind(scope), name, label, "{row.year}"]
+    labels: List<Text> = [scope_kind(scope), scope_name(scope), label, "{row.year}"]
     writer.write_row(labels + unit.figures(row.areas) + [total])
   }
 }
@@ -100,15 +103,57 @@ table scope_kind(scope: Scope) -> Str {
   :outside_named_areas => "outside_named_areas"
 }
 
+fn scope_name(scope: Scope) -> Text {
+  if scope is :named_area(name) { name } else { "" }
+}
+
+// For rows that begin with a scope's kind and name.
+fn section_writer() -> csv.Writer {
+  csv.Writer.for_people(',', [:general, :words], line_ending: :lf)
+}
+
 // Writes CSV, with a row for each section, account and year.
 pub fn spreadsheet(sections: [Section], unit: Unit) -> Text {
-  var writer = csv.Writer.for_people(',', [:general, :words], line_ending: :lf)
+  var writer = section_writer()
   var header: List<Text> = ["scope", "name", "account", "year"]
   for category in Category.all { header.push("{category.name}_{unit.symbol}") }
   writer.write_row(header + ["total_{unit.symbol}"])
   for section in sections {
     write_account(edit writer, section.scope, "outside_gardens", section.outside_gardens, unit)
     write_account(edit writer, section.scope, "gardens", section.gardens, unit)
+  }
+
+  "{byte_order_mark}{writer.take_text()}"
+}
+
+fn rotation_table(rows: [rotation.Row], unit: Unit) -> Text {
+  if rows.is_empty() { return "No garden has years.\n" }
+
+  var lines: List<List<Text>> = [labeled("Year", Column.all.map(column => "{column.title}"))]
+  for row in rows { lines.push(labeled("{row.year}", unit.figures(row.areas))) }
+  unicode.format_table(lines, [Align.left] + Column.all.map(_ => Align.right))
+}
+
+pub fn rotation_tables(sections: [rotation.Section], unit: Unit) -> Text {
+  var blocks = List<Text>()
+  for section in sections {
+    blocks.push(banner(section.scope, section.area, unit))
+    blocks.push(rotation_table(section.rows, unit))
+  }
+
+  blocks.join("\n")
+}
+
+// Writes CSV, with a row for each section and year.
+pub fn rotation_spreadsheet(sections: [rotation.Section], unit: Unit) -> Text {
+  var writer = section_writer()
+  header: List<Text> = ["scope", "name", "year"]
+  writer.write_row(header + Column.all.map(column => "{column.name}_{unit.symbol}"))
+  for section in sections {
+    for row in section.rows {
+      labels: List<Text> = [scope_kind(section.scope), scope_name(section.scope), "{row.year}"]
+      writer.write_row(labels + unit.figures(row.areas))
+    }
   }
 
   "{byte_order_mark}{writer.take_text()}"
