@@ -9,6 +9,10 @@ CATEGORIES = [
     "first_clearing", "repeat_clearing", "regrowth",
     "still_cleared", "still_regrowing", "never_cleared",
 ]
+ROTATION_COLUMNS = [
+    "carried_over", "from_never_cleared", "from_regrowing", "from_cleared",
+    "in_use", "left_fallow",
+]
 
 
 class MultiPolygon(list):

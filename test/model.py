@@ -5,14 +5,16 @@ The model shares neither the program's arithmetic nor its sweep. It cuts the who
 corner and crossing, and tests the middle of each piece against every outline.
 """
 import random
+import re
 from collections import Counter
 from fractions import Fraction
-from itertools import combinations, product, zip_longest
+from itertools import combinations, groupby, product, zip_longest
 
-from layers import CATEGORIES, MultiPolygon, csv_rows, mixed_number, run
+from layers import CATEGORIES, ROTATION_COLUMNS, MultiPolygon, csv_rows, mixed_number, run
 
 LAYERS = ["territory", "clearing", "regrowth", "gardens", "areas"]  # In the order they're read.
 YEARS = range(2020, 2025)
+CALENDAR = range(2017, 2029)  # It runs a year past any garden's first or last, on each side.
 ALSO_CLEARED = "is also reported as cleared that year"
 NO_CLEARING = "has no earlier clearing on record"
 seen = set()  # The kinds of ground that the random maps have had, so that none goes untried.
@@ -103,57 +105,121 @@ def history(years, clearing, regrowth):
 
 
 def survey(layers):
-    """Yields the area of each piece of the territory, and what covers it in each layer."""
+    """Yields the area of each kind of ground in the territory, and what covers it in each layer."""
     rings = [ring for outlines in layers.values() for _, rings in outlines for ring in rings]
+    areas, kinds = Counter(), {}
     for x, y, area in pieces(rings):
         if covering(layers["territory"], x, y):
-            yield area, {layer: covering(outlines, x, y) for layer, outlines in layers.items()}
+            here = {layer: covering(outlines, x, y) for layer, outlines in layers.items()}
+            kind = tuple(id(properties) for found in here.values() for properties in found)
+            areas[kind] += area
+            kinds[kind] = here
+    for kind, here in kinds.items():
+        yield areas[kind], here
 
 
 def years_of(layers):
     return sorted({properties["year"] for properties, _ in layers["clearing"] + layers["regrowth"]})
 
 
+def is_garden(gardens, year):
+    return any(
+        (garden.get("first_year") or year) <= year <= (garden.get("last_year") or year)
+        for garden in gardens
+    )
+
+
+def garden_ends(layers):
+    ends = ["first_year", "last_year"]
+    return sorted({garden.get(end) for garden, _ in layers["gardens"] for end in ends} - {None})
+
+
+def scopes_of(here):
+    named = {("named_area", properties["name"]) for properties in here["areas"]}
+    return {("territory", "")} | (named or {("outside_named_areas", "")})
+
+
+def account_of(here, year):
+    return "gardens" if is_garden(here["gardens"], year) else "outside_gardens"
+
+
 def model_ledger(layers, ground):
     ledger = Counter()
     years = years_of(layers)
     for area, here in ground:
-        named = {("named_area", properties["name"]) for properties in here["areas"]}
-        account = "gardens" if here["gardens"] else "outside_gardens"
-        for scope, name in {("territory", "")} | (named or {("outside_named_areas", "")}):
+        for scope in scopes_of(here):
             for year, category in history(years, here["clearing"], here["regrowth"]):
-                ledger[scope, name, account, year, category] += area
+                ledger[(*scope, account_of(here, int(year)), year, category)] += area
     return ledger
 
 
-def model_tables(layers, ledger):
-    """Yields the lines of the rounded tables, without their padding or their blank lines."""
+def model_rotation(layers, ground):
+    rotation = Counter()
+    origins = {
+        "never_cleared": "from_never_cleared",
+        **dict.fromkeys(["regrowth", "still_regrowing"], "from_regrowing"),
+        **dict.fromkeys(["first_clearing", "repeat_clearing", "still_cleared"], "from_cleared"),
+    }
+    for area, here in ground:
+        categories = dict(history(CALENDAR, here["clearing"], here["regrowth"]))
+        for scope, year in product(scopes_of(here), garden_ends(layers)):
+            before, now, after = (is_garden(here["gardens"], year + step) for step in (-1, 0, 1))
+            if now:
+                origin = "carried_over" if before else origins[categories[str(year - 1)]]
+                for column in [origin, "in_use"] + ([] if after else ["left_fallow"]):
+                    rotation[(*scope, str(year), column)] += area
+    return rotation
+
+
+def model_sections(layers, ground):
+    """Yields each section's scope, its heading and what covers each of its pieces."""
     names = dict.fromkeys(properties["name"] for properties, _ in layers["areas"])
     titles = {
         ("territory", ""): "Whole territory",
         **{("named_area", name): f"Area: {name}" for name in names},
         ("outside_named_areas", ""): "Outside the named areas",
     }
-    years = years_of(layers)
     for scope, title in titles.items():
-        outside, gardens = (
-            [[ledger[(*scope, account, str(year), name)] for name in CATEGORIES] for year in years]
-            for account in ("outside_gardens", "gardens")
-        )
-        yield f"== {title} ({hectares(sum(outside[0] + gardens[0]))} ha) =="
-        yield from model_table("Outside gardens", years, outside)
-        yield from model_table("Community gardens", years, gardens)
+        included = [(area, here) for area, here in ground if scope in scopes_of(here)]
+        heading = f"== {title} ({hectares(sum(area for area, _ in included))} ha) =="
+        yield scope, heading, [here for _, here in included]
 
 
-def model_table(heading, years, rows):
-    if not any(rows[0]):
-        yield f"{heading}: none"
-        return
-    yield f"{heading}: {hectares(sum(rows[0]))} ha"
-    yield " ".join(name.replace("_", " ").capitalize() for name in ["year", *CATEGORIES])
-    totals = [sum(column) for column in zip(*rows)][:3]
-    for label, areas in [*zip(years, rows), ("Total", totals)]:
-        yield " ".join([str(label), *map(hectares, areas)])
+def model_tables(layers, ground, ledger):
+    """Yields the lines of the rounded tables, without their padding or their blank lines."""
+    years = years_of(layers)
+    titles = {"outside_gardens": "Outside gardens", "gardens": "Community gardens"}
+    for scope, heading, included in model_sections(layers, ground):
+        yield heading
+        for account, title in titles.items():
+            rows = [
+                [ledger[(*scope, account, str(year), name)] for name in CATEGORIES]
+                for year in years
+            ]
+            if any(account_of(here, year) == account for here in included for year in CALENDAR):
+                yield from model_table(title, years, rows, bool(garden_ends(layers)))
+            else:
+                yield f"{title}: none"
+
+
+def model_table(heading, years, rows, is_by_year):
+    yield f"{heading}: " + ("area by year" if is_by_year else f"{hectares(sum(rows[0]))} ha")
+    yield header(CATEGORIES + ["area"] if is_by_year else CATEGORIES)
+    for year, areas in zip(years, rows):
+        yield table_line(year, areas + [sum(areas)] if is_by_year else areas)
+    yield table_line("Total", [sum(column) for column in zip(*rows)][:3])
+
+
+def header(columns):
+    return " ".join(name.replace("_", " ").capitalize() for name in ["year", *columns])
+
+
+def table_line(label, areas):
+    return " ".join([str(label), *map(hectares, areas)])
+
+
+def unpadded(output):
+    return [" ".join(line.split()) for line in output.stdout.splitlines() if line]
 
 
 def hectares(area):
@@ -190,21 +256,40 @@ def square_meters(area):
     return f"{whole} {part}" if part else f"{whole}"
 
 
-def random_layers(rng, reach):
+def random_layers(rng, reach, has_years):
     def ring():
         return [[rng.randint(-reach, reach) for _ in "xy"] for _ in range(rng.randint(3, 4))]
 
     def polygon():
         return [ring() for _ in range(rng.choice([1, 1, 1, 2]))]
 
+    def garden():
+        first = rng.choice(CALENDAR[1:-3])
+        last = first + rng.randint(0, 2)
+        first, last = rng.choice([(first, last)] * 3 + [(first, None), (None, last)])
+        return {"first_year": first, "last_year": last}, polygon()
+
     triangle = [[-reach, -reach], [reach, 1 - reach], [0, reach]]
-    return {
+    layers = {
         "territory": [({}, [triangle]), ({}, polygon())],
         "clearing": [({"year": rng.choice(YEARS)}, polygon()) for _ in range(5)],
         "regrowth": [({"year": rng.choice(YEARS)}, polygon()) for _ in range(3)],
         "gardens": [({}, polygon())],
         "areas": [({"name": rng.choice("AB")}, polygon()) for _ in range(2)],
     }
+    if has_years:
+        layers["gardens"] += [garden() for _ in range(4)]
+    return layers
+
+
+def account_label(gardens):
+    runs = groupby(CALENDAR, lambda year: is_garden(gardens, year))
+    spans = []
+    for years in [list(years) for held, years in runs if held]:
+        first = "" if years[0] == CALENDAR[0] else years[0]
+        last = "" if years[-1] == CALENDAR[-1] else years[-1]
+        spans.append(f"{first}" if first == last else f"{first}..{last}")
+    return " ".join(["gardens", *spans]).strip() if spans else "outside_gardens"
 
 
 def check_trapezoids(layers):
@@ -218,13 +303,32 @@ def check_trapezoids(layers):
         changes = [" ".join(step) for step in history(YEARS, *reports) if step[1] in CATEGORIES[:3]]
         assert area > 0 and row["history"] == "; ".join(changes), row
         assert covering(layers["territory"], x, y), row
-        is_garden = covering(layers["gardens"], x, y)
-        assert row["account"] == ("gardens" if is_garden else "outside_gardens"), row
+        assert row["account"] == account_label(covering(layers["gardens"], x, y)), row
         names = {properties["name"] for properties in covering(layers["areas"], x, y)}
         assert row["named_areas"] == "; ".join(sorted(names)), row
-        seen.update([row["account"], row["named_areas"]])
+        account, *spans = re.sub(r"\d+", "Y", row["account"]).split()
+        seen.update(spans or [account], [row["named_areas"]])
+        if len(spans) > 1:
+            seen.add("several spans")
         total += area
     return total
+
+
+def check_rotation(layers, ground, warnings):
+    expected = model_rotation(layers, ground)
+    years = garden_ends(layers)
+    rows, lines = [], []
+    for scope, heading, _ in model_sections(layers, ground):
+        lines += [heading, header(ROTATION_COLUMNS) if years else "No garden has years."]
+        for year in years:
+            areas = [expected[(*scope, str(year), column)] for column in ROTATION_COLUMNS]
+            rows.append([*scope, str(year), *map(square_meters, areas)])
+            lines.append(table_line(year, areas))
+    output = run(layers, "--rotation", "--csv", "--exact")
+    assert [list(row.values()) for row in csv_rows(output)] == rows, layers
+    assert output.stderr.splitlines() == warnings, layers
+    assert unpadded(run(layers, "--rotation")) == lines, layers
+    seen.update(cell[-1] for cell in expected)
 
 
 def check_refusal(layers, *options):
@@ -264,8 +368,9 @@ for seed in range(400):
     check_refusal(random_holes(rng), *options)
 
 # In the last two maps, a corner is due south of a trapezoid's middle.
-for seed, reach in [*enumerate([2, 3, 5, 1000, 100_000_000] * 4), (20, 2), (32, 5)]:
-    layers = random_layers(random.Random(seed), reach)
+maps = [*enumerate([2, 3, 5, 1000, 100_000_000] * 4), (20, 2), (32, 5)]
+for (seed, reach), has_years in product(maps, [False, True]):
+    layers = random_layers(random.Random(seed), reach, has_years)
     check_refusal(layers)
     # Each polygon has at most one hole, and covers the same ground without an idle one.
     for outlines in layers.values():
@@ -284,16 +389,17 @@ for seed, reach in [*enumerate([2, 3, 5, 1000, 100_000_000] * 4), (20, 2), (32, 
     expected = model_ledger(layers, ground)
     for cell in printed.keys() | expected.keys():
         assert printed[cell] == expected[cell], (seed, cell, printed[cell], expected[cell])
-    tables = [" ".join(line.split()) for line in run(layers).stdout.splitlines() if line]
-    for line, expected_line in zip_longest(tables, model_tables(layers, expected)):
+    tables = unpadded(run(layers))
+    for line, expected_line in zip_longest(tables, model_tables(layers, ground, expected)):
         assert line == expected_line, (seed, line, expected_line)
     year = next(iter(expected))[3]
     whole = (area for cell, area in expected.items() if (cell[0], cell[3]) == ("territory", year))
     assert check_trapezoids(layers) == sum(whole), seed
+    check_rotation(layers, ground, warnings)
     seen |= {cell[-1] for cell in expected}
 assert seen == {
-    *CATEGORIES,
-    "gardens", "outside_gardens",
+    *CATEGORIES, *ROTATION_COLUMNS,
+    "gardens", "outside_gardens", "..Y", "Y..Y", "Y", "Y..", "several spans",
     "", "A", "B", "A; B",
     "unused", ALSO_CLEARED, NO_CLEARING,
     "refused", "accepted",
