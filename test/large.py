@@ -1,12 +1,15 @@
 #!/usr/bin/env python3
-"""Runs a large territory with 20 years of reports, and checks that every year adds up."""
+"""Runs a large territory with 20 years of reports, and checks that every year adds up.
+
+Then it gives the gardens years, and checks the accounts and the rotation.
+"""
 import math
 import random
 import sys
 from collections import Counter
 from fractions import Fraction
 
-from layers import CATEGORIES, csv_rows, run
+from layers import CATEGORIES, ROTATION_COLUMNS, csv_rows, run
 
 CLEARINGS = int(sys.argv[1]) if len(sys.argv) > 1 else 5000
 EAST, NORTH = 500_000, 9_300_000
@@ -55,3 +58,34 @@ sides = zip(boundary, boundary[1:] + boundary[:1])
 territory = Fraction(sum(x1 * y2 - x2 * y1 for (x1, y1), (x2, y2) in sides), 2)
 for year, total in totals.items():
     assert abs(total - territory) <= 6, (year, total, territory)
+
+
+def both_accounts(rows):
+    sums = Counter()
+    for row in rows:
+        for name in CATEGORIES:
+            cell = row["scope"], row["name"], row["year"], name
+            sums[cell] += Fraction(row[f"{name}_ha"]) * 10_000
+    return sums
+
+
+for properties, _ in layers["gardens"]:
+    first = properties.pop("year")
+    properties.update(first_year=first, last_year=first + rng.randrange(4))
+
+# Two rounded figures are within a square meter of any other two with the same exact sum.
+before, after = both_accounts(rows), both_accounts(csv_rows(run(layers, "--csv")))
+assert before.keys() == after.keys()
+for cell in before:
+    assert abs(before[cell] - after[cell]) <= 1, cell
+
+rows = csv_rows(run(layers, "--rotation", "--csv"))
+years = {year for properties, _ in layers["gardens"] for year in properties.values()}
+assert len(rows) == 22 * len(years), len(rows)
+
+kept = Counter()
+for row in rows:
+    *parts, in_use, fallow = (Fraction(row[f"{name}_ha"]) * 10_000 for name in ROTATION_COLUMNS)
+    section = row["scope"], row["name"]
+    assert abs(sum(parts) - in_use) <= 2 and abs(kept[section] - parts[0]) <= 1, row
+    kept[section] = in_use - fallow
