@@ -112,7 +112,7 @@ spec fn ever_held(patches: [Patch], is_garden: Bool) -> [Patch] {
   patches.filter(patch => patch.ground.garden_years.is_ever(is_garden))
 }
 
-// The patches aren't filtered first, since that would copy them for each year.
+// The patches aren't filtered by year first, since that would copy them for each row.
 fn Row.new(patches: [Patch], is_garden: Bool, year: Year) -> Row {
   claim result.year == year and result.counts(held_in(patches, is_garden, year))
   claim every d: Denominator {
@@ -147,10 +147,11 @@ fn Account.new(patches: [Patch], years: [Year], is_by_year: Bool, is_garden: Boo
   claim result.years() == years and result.is_by_year == is_by_year
   claim result.counts(patches, is_garden)
 
+  held = patches.filter(patch => patch.ground.garden_years.is_ever(is_garden))
   Account {
-    area: area_where(patches, ground => ground.garden_years.is_ever(is_garden)),
+    area: area_where(held, _ => true),
     is_by_year,
-    rows: years.map(year => Row(patches, is_garden, year)),
+    rows: years.map(year => Row(held, is_garden, year)),
   }
 }
 
@@ -188,12 +189,13 @@ fn Section.new(patches: [Patch], scope: Scope, years: [Year], is_by_year: Bool) 
 
   included = patches.filter(patch => scope.includes(patch.ground))
   prove identical(included[..], patches_in(patches, scope))
-  Section {
-    scope,
-    area: area_where(included, _ => true),
-    outside_gardens: Account(included, years, is_by_year, is_garden: false),
-    gardens: Account(included, years, is_by_year, is_garden: true),
-  }
+  outside_gardens = Account(included, years, is_by_year, is_garden: false)
+  in_gardens = Account(included, years, is_by_year, is_garden: true)
+
+  // Most ground has been added up already, which leaves just what's always a garden.
+  var total = copy outside_gardens.area
+  total.add(area_where(included, ground => not ground.garden_years.is_ever(is_garden: false)))
+  Section { scope, area: total, outside_gardens, gardens: in_gardens }
 }
 
 // In every year, the twelve figures of a section add up to its area, in exact square meters.
