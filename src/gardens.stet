@@ -9,7 +9,13 @@ pub fn is_in_order(first: Year?, last: Year?) -> Bool {
 }
 
 // This takes any calendar year, since the one before or after a Year may not have four digits.
-pub fn Span.has(self, year: Int) -> Bool { (@first else year) <= year <= (@last else year) }
+pub fn Span.has(self, year: Int) -> Bool {
+  spec is_early = @first is some(first) and year < first
+  spec is_late = @last is some(last) and year > last
+  claim result == not (is_early or is_late)
+
+  (@first else year) <= year <= (@last else year)
+}
 
 // Whether some year lies between this span's end and the other's start.
 fn Span.has_gap_before(self, other: Span) -> Bool {
@@ -49,8 +55,15 @@ pub type GardenYears { pub readonly spans: List<Span> }
 pub fn GardenYears.new(spans: [Span]) -> GardenYears {
   claim every year: Int { any_has(result.spans, year) == any_has(spans, year) }
 
+  sorted = spans.sorted_by(span => span.start_order())
   var joined = List<Span>()
-  for span in spans.sorted_by(span => span.start_order()) {
+  for at, span in sorted {
+    invariant are_apart(joined)
+    invariant every year: Int { any_has(joined, year) == any_has(sorted[..at], year) }
+    invariant every done in joined {
+      every next in at..sorted.size { done.start_order() <= sorted[next].start_order() }
+    }
+
     if joined.last() is some(latest) and not latest.has_gap_before(span) {
       joined[joined.size - 1] = Span { ..latest, last: later_end(latest.last, span.last) }
     } else {
@@ -68,6 +81,15 @@ pub fn GardenYears.has(self, year: Int) -> Bool { @spans.any(span => span.has(ye
 // Whether the ground is a garden in some year, or with `false`, whether it isn't in some year.
 pub fn GardenYears.is_ever(self, is_garden: Bool) -> Bool {
   claim result == any year: Int { @has(year) == is_garden }
+
+  // The years at the first span's ends, and just beyond them, settle it.
+  prove if @spans.first() is some(span) {
+    @has(span.first else span.last else 2000)
+      and (if span.first is some(first) { not @has(first - 1) } else { true })
+      and (if span.last is some(last) { not @has(last + 1) } else { true })
+  } else {
+    not @has(2000)
+  }
 
   if is_garden { not @spans.is_empty() } else { @spans.first() != Span {} }
 }

@@ -112,6 +112,23 @@ spec fn ever_held(patches: [Patch], is_garden: Bool) -> [Patch] {
   patches.filter(patch => patch.ground.garden_years.is_ever(is_garden))
 }
 
+proof fn held_in_is_among_ever_held(patches: [Patch], is_garden: Bool, year: Year) {
+  claim identical(
+    held_in(ever_held(patches, is_garden), is_garden, year),
+    held_in(patches, is_garden, year),
+  )
+
+  if patches.size > 0 {
+    held_in_is_among_ever_held(patches[..patches.size - 1], is_garden, year)
+  }
+}
+
+proof fn accounts_share_out(patches: [Patch], year: Year, category: Category, d: Denominator) {
+  claim total_in(held_in(patches, true, year), year, category, d)
+      + total_in(held_in(patches, false, year), year, category, d)
+    == total_in(patches, year, category, d)
+}
+
 // The patches aren't filtered by year first, since that would copy them for each row.
 fn Row.new(patches: [Patch], is_garden: Bool, year: Year) -> Row {
   claim result.year == year and result.counts(held_in(patches, is_garden, year))
@@ -142,12 +159,32 @@ fn are_settled(patches: [Patch]) -> Bool {
   patches.all(patch => not patch.ground.garden_years.is_shifting())
 }
 
+proof fn settled_patches_share_out(patches: [Patch], d: Denominator) {
+  require every patch in patches { not patch.ground.garden_years.is_shifting() }
+  claim total_of(ever_held(patches, true), d) + total_of(ever_held(patches, false), d)
+    == total_of(patches, d)
+
+  if patches.size > 0 { settled_patches_share_out(patches[..patches.size - 1], d) }
+}
+
 fn Account.new(patches: [Patch], years: [Year], is_by_year: Bool, is_garden: Bool) -> Account {
   proved require is_by_year or are_settled(patches)
   claim result.years() == years and result.is_by_year == is_by_year
   claim result.counts(patches, is_garden)
+  claim every at, row in result.rows {
+    every d: Denominator {
+      row.total(d) == total_of(held_in(patches, is_garden, years[at]), d)
+    }
+  }
 
   held = patches.filter(patch => patch.ground.garden_years.is_ever(is_garden))
+  prove identical(held[..], ever_held(patches, is_garden))
+  prove every year in years {
+    identical(held_in(held, is_garden, year), held_in(patches, is_garden, year))
+  } by {
+    held_in_is_among_ever_held(patches, is_garden, year)
+  }
+
   Account {
     area: area_where(held, _ => true),
     is_by_year,
@@ -195,6 +232,22 @@ fn Section.new(patches: [Patch], scope: Scope, years: [Year], is_by_year: Bool) 
   // Most ground has been added up already, which leaves just what's always a garden.
   var total = copy outside_gardens.area
   total.add(area_where(included, ground => not ground.garden_years.is_ever(is_garden: false)))
+  prove every d: Denominator { total.numerator(d) == total_of(included, d) }
+  prove every year in years {
+    every d: Denominator {
+      total_of(held_in(included, true, year), d) + total_of(held_in(included, false, year), d)
+        == total_of(included, d)
+    }
+  }
+
+  prove every d: Denominator {
+    if not is_by_year {
+      outside_gardens.area.numerator(d) + in_gardens.area.numerator(d) == total.numerator(d)
+    }
+  } by {
+    settled_patches_share_out(included, d)
+  }
+
   Section { scope, area: total, outside_gardens, gardens: in_gardens }
 }
 
@@ -206,6 +259,28 @@ pub proof fn categories_add_up(section: Section, at: Size) {
   claim area.total_value(figures).equals(section.area.value())
 
   area.values_add_up(figures, section.area)
+}
+
+// A category's sum over both accounts is `total_in`, which knows nothing of gardens.
+pub proof fn gardens_only_move_ground(
+  section: Section,
+  patches: [Patch],
+  at: Size,
+  category: Category,
+  d: Denominator,
+) {
+  require section.counts(patches), at < section.gardens.rows.size
+  require section.gardens.years() == section.outside_gardens.years()
+
+  spec inside = section.gardens.rows[at]
+  spec outside = section.outside_gardens.rows[at]
+  spec included = patches_in(patches, section.scope)
+  claim inside.areas[Int(category)].numerator(d) + outside.areas[Int(category)].numerator(d)
+    == total_in(included, inside.year, category, d)
+
+  prove inside.year == section.gardens.years()[at]
+    and outside.year == section.outside_gardens.years()[at]
+  accounts_share_out(included, inside.year, category, d)
 }
 
 // These are the years that have a report, each once and from the earliest.

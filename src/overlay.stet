@@ -128,6 +128,19 @@ spec fn is_covered_as(role: Role, outlines: [Outline], windings: Windings) -> Bo
   }
 }
 
+// Each of the ground's years as a garden comes from one of these gardens, with all of that one's.
+pub spec fn Ground.has_whole_gardens(self, outlines: [Outline]) -> Bool {
+  every year: Int {
+    if @garden_years.has(year) {
+      any outline in outlines {
+        outline.role.is_garden_in(year) and every other: Int {
+          if outline.role.is_garden_in(other) { @garden_years.has(other) }
+        }
+      }
+    }
+  }
+}
+
 fn coverage_of(ring_table: RingTable, windings: Windings) -> Coverage? {
   spec given = ring_table.outlines
 
@@ -149,6 +162,8 @@ fn coverage_of(ring_table: RingTable, windings: Windings) -> Coverage? {
       }
     }
   }
+
+  claim if result is some(found) { found.ground.has_whole_gardens(given) }
 
   claim if result is some(found) {
     every index: Size {

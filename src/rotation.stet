@@ -13,7 +13,25 @@ pub table Column     | title: Str {
   left_fallow        | "Left fallow"
 }
 
+// This doesn't call `Column.includes`, so that a slip there breaks a claim.
+spec fn is_in(column: Column, ground: Ground, year: Year) -> Bool {
+  before = ground.garden_years.has(year - 1)
+  now = ground.garden_years.has(year)
+  next = ground.garden_years.has(year + 1)
+  lay = ground.history.condition_before(year)
+  match column {
+    :carried_over => now and before
+    :from_never_cleared => now and not before and lay == :never_cleared
+    :from_regrowing => now and not before and lay == :regrowing
+    :from_cleared => now and not before and lay == :cleared
+    :in_use => now
+    :left_fallow => now and not next
+  }
+}
+
 fn Column.includes(self, ground: Ground, year: Year) -> Bool {
+  claim result == is_in(self, ground, year)
+
   if not ground.garden_years.has(year) { return false }
   is_new = not ground.garden_years.has(year - 1)
   match self {
@@ -32,11 +50,7 @@ pub data Row { year: Year, areas: List<Area> } where areas.size == Column.all.si
 pub data Section { scope: Scope, area: Area, rows: List<Row> }
 
 spec fn total_in(patches: [Patch], year: Year, column: Column, d: Denominator) -> Int {
-  patches.sum(patch => if column.includes(patch.ground, year) {
-    patch.area.numerator(d)
-  } else {
-    0
-  })
+  patches.sum(patch => if is_in(column, patch.ground, year) { patch.area.numerator(d) } else { 0 })
 }
 
 spec fn Row.figure(self, column: Column) -> Area { @areas[Int(column)] }
@@ -78,20 +92,25 @@ fn Section.new(patches: [Patch], scope: Scope, years: [Year]) -> Section {
   }
 }
 
+spec fn is_end_year(year: Year, outlines: [Outline]) -> Bool {
+  any outline in outlines {
+    outline.role is :garden(span) and (span.first == year or span.last == year)
+  }
+}
+
 // These are the years that are some garden's first or last, each once and from the earliest.
 spec fn are_end_years(years: [Year], outlines: [Outline]) -> Bool {
-  (every at in 1..years.size { years[at - 1] < years[at] }) and every year: Year {
-    years.has(year) == any outline in outlines {
-      outline.role is :garden(span) and (span.first == year or span.last == year)
-    }
-  }
+  (every at in 1..years.size { years[at - 1] < years[at] })
+    and every year: Year { years.has(year) == is_end_year(year, outlines) }
 }
 
 fn years_of(outlines: [Outline]) -> List<Year> {
   claim are_end_years(result, outlines)
 
   var years = Set<Year>()
-  for outline in outlines {
+  for at, outline in outlines {
+    invariant every year: Year { years.has(year) == is_end_year(year, outlines[..at]) }
+
     :garden(span) = outline.role else continue
     if span.first is some(first) { years.add(first) }
     if span.last is some(last) { years.add(last) }
@@ -109,4 +128,69 @@ pub fn sections(outlines: [Outline], patches: [Patch]) -> List<Section> {
 
   years = years_of(outlines)
   ledger.scopes_of(outlines).map(scope => Section(patches, scope, years))
+}
+
+// "In use" is the sum of the four figures before it, in exact square meters.
+pub proof fn sources_add_up(row: Row, patches: [Patch]) {
+  require row.counts(patches)
+
+  spec sources = [
+    row.figure(:carried_over),
+    row.figure(:from_never_cleared),
+    row.figure(:from_regrowing),
+    row.figure(:from_cleared),
+  ]
+  claim area.total_value(sources).equals(row.figure(:in_use).value())
+
+  area.values_add_up(sources, row.figure(:in_use))
+}
+
+// No garden begins or ends between two rows, so the same ground is a garden all that while.
+proof fn nothing_shifts_between(ground: Ground, outlines: [Outline], years: [Year], at: Size) {
+  require ground.has_whole_gardens(outlines), are_end_years(years, outlines), at + 1 < years.size
+  claim is_in(:carried_over, ground, years[at + 1])
+    == (is_in(:in_use, ground, years[at]) and not is_in(:left_fallow, ground, years[at]))
+}
+
+proof fn totals_carry_over(
+  patches: [Patch],
+  outlines: [Outline],
+  years: [Year],
+  at: Size,
+  d: Denominator,
+) {
+  require every patch in patches { patch.ground.has_whole_gardens(outlines) }
+  require are_end_years(years, outlines), at + 1 < years.size
+  claim total_in(patches, years[at], :left_fallow, d)
+      + total_in(patches, years[at + 1], :carried_over, d)
+    == total_in(patches, years[at], :in_use, d)
+
+  if patches.last() is some(last) {
+    nothing_shifts_between(last.ground, outlines, years, at)
+    totals_carry_over(patches[..patches.size - 1], outlines, years, at, d)
+  }
+}
+
+// All the ground that's in use is either left fallow or carried over to the next row.
+pub proof fn the_rest_is_carried_over(
+  section: Section,
+  outlines: [Outline],
+  patches: [Patch],
+  at: Size,
+) {
+  require every patch in patches { patch.ground.has_whole_gardens(outlines) }
+  require section.counts(patches), are_end_years(section.years(), outlines)
+  require at + 1 < section.rows.size
+
+  spec row = section.rows[at]
+  spec parts = [row.figure(:left_fallow), section.rows[at + 1].figure(:carried_over)]
+  claim area.total_value(parts).equals(row.figure(:in_use).value())
+
+  prove every d: Denominator {
+    parts[0].numerator(d) + parts[1].numerator(d) == row.figure(:in_use).numerator(d)
+  } by {
+    totals_carry_over(patches_in(patches, section.scope), outlines, section.years(), at, d)
+  }
+
+  area.values_add_up(parts, row.figure(:in_use))
 }
