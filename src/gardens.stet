@@ -37,9 +37,12 @@ pub Span is Shown {
   }
 }
 
+// This doesn't call `has_gap_before`, so that a slip there breaks a claim.
 spec fn are_apart(spans: [Span]) -> Bool {
   every later, span in spans {
-    every earlier in 0..later { spans[earlier].has_gap_before(span) }
+    every earlier in 0..later {
+      spans[earlier].last is some(end) and span.first is some(start) and start - end >= 2
+    }
   }
 }
 
