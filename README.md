@@ -1,6 +1,6 @@
 # Forest Clearing Year Ledger
 
-Overlays yearly clearing and regrowth outlines on a territory, slices them into exact trapezoids, and gives each a history. It prints first-time clearing, repeat clearing and regrowth by year and by named area, with the community's gardens in a separate account.
+Overlays yearly clearing and regrowth outlines on a territory, slices them into exact trapezoids, and gives each a history. It prints first-time clearing, repeat clearing and regrowth by year and by named area, with the community's gardens in a separate account. It can also show how the gardens rotate.
 
 ## Running it
 
@@ -30,10 +30,59 @@ Each figure is rounded to the nearest square meter, so a row's printed figures m
 | `--exact` | exact square meters, such as `10833 1/3`. On a large map the fractions are very long |
 | `--csv` | the ledger for a spreadsheet, with or without `--exact` |
 | `--trapezoids` | CSV of each trapezoid, in place of the ledger: the x of its two sides, the y of its four corners, its account, its named areas and its history |
+| `--rotation` | the gardens' [rotation](#rotation), in place of the ledger. It works with `--exact` and `--csv`, but not with `--trapezoids` |
+
+## Gardens' years
+
+A garden may have a `first_year` and a `last_year`, and holds from the first through the last. One that's missing or null leaves that end open, so a garden with neither holds for every year. Any other value that isn't a year is refused, and so is a last year before the first. **A garden's `year` is ignored,** and a file gets a warning if some garden in it has only that.
+
+In each year, ground is in the gardens' account just when some garden that covers it holds that year. It takes its history along, so ground that outsiders cleared in 2020 and the community planted in 2023 is a first clearing outside the gardens, and later "still cleared" inside them. A garden is no report of clearing or regrowth, and gives the ledger no row.
+
+[example/shifting-gardens.geojson](example/shifting-gardens.geojson) has 2 ha with `{"first_year": 2021, "last_year": 2022}`, and 6 ha with `{"first_year": 2023}`.
+
+    tmp/forest-ledger --territory example/territory.geojson \
+      --clearing example/clearing.geojson --regrowth example/regrowth.geojson \
+      --gardens example/shifting-gardens.geojson
+
+That ledger ends:
+
+    Community gardens: area by year
+    Year   First clearing  Repeat clearing  Regrowth  Still cleared  Still regrowing  Never cleared    Area
+    2020           0.0000           0.0000    0.0000         0.0000           0.0000         0.0000  0.0000
+    2021           2.0000           0.0000    0.0000         0.0000           0.0000         0.0000  2.0000
+    2022           0.0000           0.0000    0.0000         2.0000           0.0000         0.0000  2.0000
+    2023           0.0000           1.9167    0.0000         2.0000           2.0833         0.0000  6.0000
+    Total          2.0000           1.9167    0.0000
+
+If any garden has a first or last year:
+- Every account gives its area by year, in a last column, and that's a row's total in `--csv`. An account is "none" only if it has no ground in any year, reported or not.
+- In `--trapezoids`, ground that's a garden in only some years has an account such as `gardens ..2012 2015..2017 2020 2022..`. The spans are in order, and are joined where they overlap or no year lies between them. Other ground is `gardens` or `outside_gardens`.
+
+### Rotation
+
+Add `--rotation` to that command, and it shows that 4 ha of the new garden is on ground that was regrowing:
+
+    == Whole territory (200.0000 ha) ==
+
+    Year  Carried over  From never cleared  From regrowing  From cleared  In use  Left fallow
+    2021        0.0000              2.0000          0.0000        0.0000  2.0000       0.0000
+    2022        2.0000              0.0000          0.0000        0.0000  2.0000       2.0000
+    2023        0.0000              0.0000          4.0000        2.0000  6.0000       0.0000
+
+It has the ledger's sections, warnings and refusals. There's a row for each year that's any garden's first or last, even if that garden misses the section or the territory. With no such year, each table is replaced by "No garden has years.", and `--csv` prints only its header.
+
+| Column | Ground that's a garden this year |
+|-|-|
+| Carried over | and was in the year before |
+| From never cleared, From regrowing, From cleared | but wasn't in the year before, by how it lay after the reports of earlier years. This year's reports don't count |
+| In use | all of it, which is the sum of the four figures before |
+| Left fallow | but not in the next. The rest is the next row's "Carried over" |
+
+The year before and the next are calendar years. Ground that passes straight from one garden to another is carried over, and isn't left fallow.
 
 ## Input
 
-Each file is a GeoJSON FeatureCollection, or one Feature, of Polygons and MultiPolygons. Every ring after a polygon's first is a hole, so an outline in several pieces has to be a MultiPolygon. Only `--territory` is required, and you can repeat an option to give it more files. Clearing and regrowth features need a `year` property, and named areas a `name`. Other properties are ignored.
+Each file is a GeoJSON FeatureCollection, or one Feature, of Polygons and MultiPolygons. Every ring after a polygon's first is a hole, so an outline in several pieces has to be a MultiPolygon. Only `--territory` is required, and you can repeat an option to give it more files. Clearing and regrowth features need a `year` property, and named areas a `name`. Gardens may have [years](#gardens-years). Other properties are ignored.
 
 A hole is refused if it encloses some ground but takes none away, as a separate piece would. That is, none of its ground is both inside its polygon's first ring and outside that polygon's other holes. **A hole that's only partly outside, or that encloses no ground, is accepted,** since rounding to whole meters makes those. So a piece that overlaps its polygon, however little, is still taken for a hole.
 
@@ -41,7 +90,7 @@ Coordinates are whole meters, and **all files have to be on the same map grid**,
 
 A file names its grid by the text at `crs.properties.name`, at its top level, and a run is refused if two files name different grids. Two names that both contain "EPSG", in any case, and end in digits are one grid if those last numbers are equal, as `EPSG:31982` and `urn:ogc:def:crs:EPSG::31982` are. Any other two have to be the same text. **A file that names no grid, or the wrong one, can't be checked.** One that names none goes with any grid.
 
-Warnings on standard error tell of outlines that cover no ground in the territory, and of regrowth that's set aside because the ground was also cleared that year, or was never cleared ([NOTES.md](NOTES.md)). The exit code is 0 even with warnings, 1 for invalid input, 2 for a wrong option or an unreadable file, and 3 if the ledger couldn't be written. A pipe that's closed early gives 141, and a failed check (below) 101.
+Warnings on standard error tell of gardens with only a `year`, of outlines that cover no ground in the territory, and of regrowth that's set aside because the ground was also cleared that year, or was never cleared ([NOTES.md](NOTES.md)). The exit code is 0 even with warnings, 1 for invalid input, 2 for a wrong option or an unreadable file, and 3 if the ledger couldn't be written. A pipe that's closed early gives 141, and a failed check (below) 101.
 
 ## How far to trust it
 
@@ -51,11 +100,13 @@ Warnings on standard error tell of outlines that cover no ground in the territor
 - A later clearing report counts just when regrowth was reported in a year between it and the clearing report before it.
 - It counts as regrowth just when it lay cleared, and is reported as regrown but not as cleared.
 - It's still regrowing from the year after that until its next clearing report, and at no other time.
+- It begins each year as the ledger left it the year before, whatever is reported that year or later. That's how the rotation says it lay.
 - The history that's worked out for `--trapezoids` has each change that counts, once and in order of year.
 
 **Proved,** for a trapezoid, given its shape and which rings go around it:
 - It's left out just when no polygon of the territory covers it. A hole only takes ground from its own polygon.
-- It has the clearing years, regrowth years, names and gardens of all the outlines that cover it, and of no others.
+- It has the clearing years, regrowth years and names of all the outlines that cover it, and of no others.
+- It's a garden in just the years when some garden that covers it holds. Its spans of years are in order, with at least one year between any two.
 - It marks just the rings around it as enclosing ground. It marks a hole as taking ground away just when it's in that hole, in its polygon's first ring, and in none of that polygon's other holes.
 - Adding it to a patch adds exactly its width times its mean height, and changes no other patch.
 
@@ -66,10 +117,18 @@ Warnings on standard error tell of outlines that cover no ground in the territor
 **Proved,** for the ledger, given the outlines and the patches:
 - The whole territory comes first. If there are named areas, each follows once, in the order given, and then the ground outside them.
 - Each account has one row for each year with a report, from the earliest, and no others.
-- Each yearly figure is the sum of just the patches in its section and category, with gardens apart from the rest. A category's total is the sum of its yearly figures.
+- Each yearly figure is the sum of just the patches in its section and category, with those that are gardens that year apart from the rest. A category's total is the sum of its yearly figures, and a row's area is the sum of its categories.
+- A category's sum over both accounts is that of all the section's patches in it, whatever the gardens' years.
+- The accounts' areas are by year just when some garden has a first or last year.
 - In every year, the categories add up exactly to the area of the section's patches.
 - Ground that's reported as regrown is counted, or was regrowing already, or is in just one of the two figures of regrowth that's set aside.
 - An exact figure is its area's true value, and a rounded one is the nearest square meter, with a half rounded up. Only an area of exactly zero is taken for none.
+
+**Proved,** for the rotation, given the outlines and the patches:
+- It has the ledger's sections, and each has one row for each year that's some garden's first or last, from the earliest, and no others.
+- Each figure is the sum of just the patches in its section that fit its column.
+- "In use" is exactly the sum of the four figures before it.
+- "In use" less "Left fallow" is exactly the next row's "Carried over", if each patch's years are those of some of the gardens. That's proved of each trapezoid, but handing it to its patch is only tested.
 
 The proofs are about runs that finish, and don't rule out a crash. They stop short of the sweep, which slices the map and finds the rings around each trapezoid.
 
@@ -77,12 +136,13 @@ The proofs are about runs that finish, and don't rule out a crash. They stop sho
 - No trapezoid, and no gap between outlines, is inside out, as one would be if the sweep missed a crossing.
 - The trapezoids add up to the areas of the rings around them, as measured from the rings' corners without the sweep. This is one exact sum, in which each ring has its own weight, so ground that's given to the wrong outlines upsets it. Mistakes that cancel, such as two equal pieces that trade places, would pass.
 - The patches add up exactly to the territory's area, as found by sweeping its boundary alone.
+- If no garden has years, no patch moves between the ledger's accounts.
 - Reducing a fraction leaves no remainder. The proof of the exact figures rests on this.
 
 **Only tested:**
 - The sweep, and the sum that checks it.
 - The loop that hands each trapezoid to its patch and to the check of the holes, and the command that joins the proved parts.
-- Reading the files, matching the spellings of a name, and listing the outlines that miss the territory.
-- That fractions are in their lowest terms, and all the printing: the tables, both kinds of CSV, the warnings and the refusals.
+- Reading the files and their years, matching the spellings of a name, and listing the outlines that miss the territory.
+- That fractions are in their lowest terms, and all the printing: the tables, each kind of CSV, the warnings and the refusals.
 
-The tests compare exact results with two independent models, and one of those also works out the tables, the warnings, which holes are refused, and each trapezoid's account, names and history. They run a polygon with 40,000 holes, and a territory of 6,500 outlines and 350,000 corners, which takes about 5 seconds and 400 MB. Eight times as many outlines take about 2 minutes and 3 GB. Time grows much faster with thousands of named areas, or with tens of thousands of outlines along one north-south line.
+The tests compare exact results with two independent models, and one of those also works out the tables, the rotation, the warnings, which holes are refused, and each trapezoid's account, names and history. They run a polygon with 40,000 holes, and a territory of 6,500 outlines and 350,000 corners, which takes about 5 seconds and 400 MB. Eight times as many outlines take about 2 minutes and 3 GB. Gardens' years cost more where gardens overlap: with 5,000 crowded ones over 70 years, the smaller territory takes about 25 seconds and 1 GB, and its rotation 35 seconds. Time grows much faster with thousands of named areas, or with tens of thousands of outlines along one north-south line.

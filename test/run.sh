@@ -1,5 +1,5 @@
 #!/bin/sh
-# Runs the built program, $PROGRAM, on the example.
+# Runs the built program, $PROGRAM, on the examples.
 set -e
 
 example=$(dirname "$0")/../example
@@ -7,6 +7,11 @@ example=$(dirname "$0")/../example
   --clearing "$example/clearing.geojson" --regrowth "$example/regrowth.geojson" \
   --gardens "$example/gardens.geojson" > out
 diff "$example/ledger.txt" out
+
+"$PROGRAM" --territory "$example/territory.geojson" \
+  --clearing "$example/clearing.geojson" --regrowth "$example/regrowth.geojson" \
+  --gardens "$example/shifting-gardens.geojson" --rotation > out
+diff "$example/rotation.txt" out
 
 # A ledger that can't be written mustn't pass for one that was.
 if [ -c /dev/full ]; then
