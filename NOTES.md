@@ -1,7 +1,7 @@
 # Notes
 
 ## Open questions for the owner
-None.
+- Where named areas overlap, should the "Total" of `--by-area` count their shared ground once? It does, so it can be less than the sum of the figures above it. The ticket says that it "adds up the ground in the rows above it", and has no case with an overlap. A plain sum would count a clearing twice, and come to more than the territory, against SPEC.md and rule 4.
 
 ## Rules that must always hold
 1. Overlapping reports from one year never count the same ground twice.
@@ -15,11 +15,13 @@ None.
 9. A change is in the gardens' account just when its ground was a garden that year.
 10. Gardens' years only move ground between the two accounts. They never change any category's sum over both.
 11. Rotation balances exactly. "In use" is the sum of the four figures before it, and "In use" less "Left fallow" is the next row's "Carried over".
+12. In `--by-area`, a named area's figures are exactly those that the ledger gives it for that year and account.
 
 ## Other rules
 - Clearing wins over regrowth in the same year. The regrowth is set aside with a warning.
 - Regrowth on ground with no earlier clearing on record is set aside with a warning, and a later clearing there is a first clearing. If the ground was cleared before the records begin, add a clearing outline with an earlier year.
-- Named areas may overlap. Shared ground appears in each of them, and once in the whole territory.
+- Named areas may overlap. Shared ground appears in each of them, and once in the whole territory and in the "Total" of `--by-area`.
+- With `--by-area`, the ledger's refusals come first, then the one for no named area, and then the one for a year with no report. A named area counts even if it misses the territory. The warnings are about every year, and not just the page's.
 - Only a missing or null year leaves a garden's end open. So a garden from 1000 to 9999 is new in 1000, is left fallow in 9999, and isn't "always a garden".
 - A null `first_year` or `last_year` counts as missing for the warning about a garden's `year`. Like the other warnings, it comes each time that the file is given, and not at all if the run is refused.
 - A year has four digits, and may be written as a number or as text.
