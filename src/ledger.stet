@@ -130,7 +130,7 @@ proof fn accounts_share_out(patches: [Patch], year: Year, category: Category, d:
 }
 
 // The patches aren't filtered by year first, since that would copy them for each row.
-fn Row.new(patches: [Patch], is_garden: Bool, year: Year) -> Row {
+pub fn Row.new(patches: [Patch], is_garden: Bool, year: Year) -> Row {
   claim result.year == year and result.counts(held_in(patches, is_garden, year))
   claim every d: Denominator {
     result.total(d) == total_of(held_in(patches, is_garden, year), d)
@@ -293,7 +293,7 @@ spec fn are_reported_years(years: [Year], outlines: [Outline]) -> Bool {
 }
 
 // A year with no report gets no row, since nothing says that anyone looked.
-fn years_of(outlines: [Outline]) -> List<Year> {
+pub fn years_of(outlines: [Outline]) -> List<Year> {
   claim are_reported_years(result, outlines)
 
   Set.of(outlines.filter_map(outline => outline.role.year())).keys().sorted()
