@@ -22,6 +22,7 @@
 - Regrowth on ground with no earlier clearing on record is set aside with a warning, and a later clearing there is a first clearing. If the ground was cleared before the records begin, add a clearing outline with an earlier year.
 - Named areas may overlap. Shared ground appears in each of them, and once in the whole territory and in the "Total" of `--by-area`.
 - With `--by-area`, the ledger's refusals come first, then the one for no named area, and then the one for a year with no report. A named area counts even if it misses the territory. The warnings are about every year, and not just the page's.
+- If `--by-area` is given twice, the last year is the one that's printed.
 - Only a missing or null year leaves a garden's end open. So a garden from 1000 to 9999 is new in 1000, is left fallow in 9999, and isn't "always a garden".
 - A null `first_year` or `last_year` counts as missing for the warning about a garden's `year`. Like the other warnings, it comes each time that the file is given, and not at all if the run is refused.
 - A year has four digits, and may be written as a number or as text.

@@ -3,8 +3,10 @@ import cli
 import io
 import system
 import ./audit
+import ./by_area { Page }
 import ./geojson { Layer, LayerFile, Layout }
 import ./grid { Grid }
+import ./history { Year }
 import ./ledger
 import ./overlay { Outline, Overlay, Patch }
 import ./report
@@ -29,9 +31,12 @@ data Options {
   csv: Bool,                  // print CSV, for a spreadsheet
   trapezoids: Bool,           // print each trapezoid and its history as CSV, and no ledger
   rotation: Bool,             // print the gardens' rotation, and no ledger
+  by_area: Year?,             // print that year's named areas side by side, and no ledger
 }
   where territory.size > 0, "--territory is required",
-    not (rotation and trapezoids), "--rotation can't be used with --trapezoids"
+    not (rotation and trapezoids), "--rotation can't be used with --trapezoids",
+    by_area is none or not (csv or rotation or trapezoids),
+    "--by-area can't be used with --csv, --rotation or --trapezoids"
 
 Options is cli.Cli {
   territory as "--territory FILE"
@@ -39,6 +44,7 @@ Options is cli.Cli {
   regrowth as "--regrowth FILE"
   gardens as "--gardens FILE"
   areas as "--areas FILE"
+  by_area as "--by-area YEAR"
 }
 
 // The ways that a run can fail. Each one holds the message for the user.
@@ -160,9 +166,25 @@ fn summary(options: Options, outlines: [Outline], patches: [Patch], unit: report
   if options.csv { report.spreadsheet(sections, unit) } else { report.tables(sections, unit) }
 }
 
+fn page_by_area(outlines: [Outline], patches: [Patch], year: Year) -> Page {
+  Page(outlines, patches, year) catch refusal {
+    reason = match refusal {
+      :no_named_area => "there's no named area, so give some with --areas"
+      :no_report => "no clearing or regrowth was reported for that year"
+    }
+
+    fail Failure.invalid_input("--by-area {year}: {reason}")
+  }
+}
+
 fn run(options: Options) {
   input = read_input(options)
   Overlay { patches, unused_outlines, .. } = input.checked_overlay()
+
+  // This comes before the warnings, since a run that's refused has none.
+  var page: Page? = none
+  if options.by_area is some(year) { page = page_by_area(input.outlines, patches, year) }
+
   unit: report.Unit = if options.exact { :exact_square_meters } else { :rounded_hectares }
   for source in input.sources {
     warn_of_ignored_year(source)
@@ -175,6 +197,7 @@ fn run(options: Options) {
 
   io.with_stdout(print => {
     if options.trapezoids { return report.print_trapezoids(input.outlines, print) }
+    if page is some(found) { return print(report.by_area_tables(found, unit)) }
     print(summary(options, input.outlines, patches, unit))
   }) catch e {
     fail Failure.write_failed("the output is incomplete: {e.text()}")

@@ -2,6 +2,7 @@
 import csv
 import unicode { Align }
 import ./area { Area, Denominator }
+import ./by_area
 import ./gardens { GardenYears }
 import ./history { Category }
 import ./ledger { Account, Scope, Section, SetAside }
@@ -157,6 +158,25 @@ pub fn rotation_spreadsheet(sections: [rotation.Section], unit: Unit) -> Text {
   }
 
   "{byte_order_mark}{writer.take_text()}"
+}
+
+fn by_area_table(heading: Str, account: by_area.Table, unit: Unit) -> Text {
+  var lines: List<List<Text>> = [labeled("Where", Category.all.map(category => "{category.title}"))]
+  for line in account.lines {
+    lines.push(labeled(title(line.scope), unit.figures(line.row.areas)))
+  }
+
+  lines.push(labeled("Total", unit.figures(account.total.areas)))
+  "{heading}\n" + unicode.format_table(lines, [Align.left] + Category.all.map(_ => Align.right))
+}
+
+pub fn by_area_tables(page: by_area.Page, unit: Unit) -> Text {
+  blocks: List<Text> = [
+    "== {page.year} by area ==\n",
+    by_area_table("Outside gardens", page.outside_gardens, unit),
+    by_area_table("Community gardens", page.gardens, unit),
+  ]
+  blocks.join("\n")
 }
 
 // Semicolons separate a trapezoid's names, so one that could be misread is quoted as in CSV.
