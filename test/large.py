@@ -1,7 +1,7 @@
 #!/usr/bin/env python3
 """Runs a large territory with 20 years of reports, and checks that every year adds up.
 
-Then it gives the gardens years, and checks the accounts and the rotation.
+Then it gives the gardens years, and checks the accounts, one year's page by area and the rotation.
 """
 import math
 import random
@@ -73,11 +73,23 @@ for properties, _ in layers["gardens"]:
     first = properties.pop("year")
     properties.update(first_year=first, last_year=first + rng.randrange(4))
 
+dated_rows = csv_rows(run(layers, "--csv"))
+
 # Two rounded figures are within a square meter of any other two with the same exact sum.
-before, after = both_accounts(rows), both_accounts(csv_rows(run(layers, "--csv")))
+before, after = both_accounts(rows), both_accounts(dated_rows)
 assert before.keys() == after.keys()
 for cell in before:
     assert abs(before[cell] - after[cell]) <= 1, cell
+
+# Many of the named areas overlap, and yet each total is the whole territory's.
+_, *tables = run(layers, "--by-area", "2020").stdout.split("\n\n")
+for account, table in zip(["outside_gardens", "gardens"], tables, strict=True):
+    whole, *parts = (
+        [row[f"{name}_ha"] for name in CATEGORIES]
+        for row in dated_rows
+        if (row["account"], row["year"]) == (account, "2020")
+    )
+    assert [line.split()[-6:] for line in table.splitlines()[2:]] == [*parts, whole], table
 
 rows = csv_rows(run(layers, "--rotation", "--csv"))
 years = {year for properties, _ in layers["gardens"] for year in properties.values()}

@@ -15,6 +15,7 @@ from layers import CATEGORIES, ROTATION_COLUMNS, MultiPolygon, csv_rows, mixed_n
 LAYERS = ["territory", "clearing", "regrowth", "gardens", "areas"]  # In the order they're read.
 YEARS = range(2020, 2025)
 CALENDAR = range(2017, 2029)  # It runs a year past any garden's first or last, on each side.
+ACCOUNTS = {"outside_gardens": "Outside gardens", "gardens": "Community gardens"}
 ALSO_CLEARED = "is also reported as cleared that year"
 NO_CLEARING = "has no earlier clearing on record"
 seen = set()  # The kinds of ground that the random maps have had, so that none goes untried.
@@ -171,15 +172,18 @@ def model_rotation(layers, ground):
     return rotation
 
 
-def model_sections(layers, ground):
-    """Yields each section's scope, its heading and what covers each of its pieces."""
+def scope_titles(layers):
     names = dict.fromkeys(properties["name"] for properties, _ in layers["areas"])
-    titles = {
+    return {
         ("territory", ""): "Whole territory",
         **{("named_area", name): f"Area: {name}" for name in names},
         ("outside_named_areas", ""): "Outside the named areas",
     }
-    for scope, title in titles.items():
+
+
+def model_sections(layers, ground):
+    """Yields each section's scope, its heading and what covers each of its pieces."""
+    for scope, title in scope_titles(layers).items():
         included = [(area, here) for area, here in ground if scope in scopes_of(here)]
         heading = f"== {title} ({hectares(sum(area for area, _ in included))} ha) =="
         yield scope, heading, [here for _, here in included]
@@ -188,10 +192,9 @@ def model_sections(layers, ground):
 def model_tables(layers, ground, ledger):
     """Yields the lines of the rounded tables, without their padding or their blank lines."""
     years = years_of(layers)
-    titles = {"outside_gardens": "Outside gardens", "gardens": "Community gardens"}
     for scope, heading, included in model_sections(layers, ground):
         yield heading
-        for account, title in titles.items():
+        for account, title in ACCOUNTS.items():
             rows = [
                 [ledger[(*scope, account, str(year), name)] for name in CATEGORIES]
                 for year in years
@@ -210,8 +213,8 @@ def model_table(heading, years, rows, is_by_year):
     yield table_line("Total", [sum(column) for column in zip(*rows)][:3])
 
 
-def header(columns):
-    return " ".join(name.replace("_", " ").capitalize() for name in ["year", *columns])
+def header(columns, label="year"):
+    return " ".join(name.replace("_", " ").capitalize() for name in [label, *columns])
 
 
 def table_line(label, areas):
@@ -331,6 +334,38 @@ def check_rotation(layers, ground, warnings):
     seen.update(cell[-1] for cell in expected)
 
 
+def model_by_area(layers, ground, year, figure):
+    """Yields the lines of one year's page, without their padding or their blank lines."""
+    _, *rows = ((title, {scope}) for scope, title in scope_titles(layers).items())
+    rows.append(("Total", {scope for _, scopes in rows for scope in scopes}))
+    yield f"== {year} by area =="
+    for account, heading in ACCOUNTS.items():
+        yield heading
+        yield header(CATEGORIES, "where")
+        for title, scopes in rows:
+            areas = Counter()
+            for area, here in ground:
+                if scopes & scopes_of(here) and account_of(here, year) == account:
+                    categories = dict(history(YEARS, here["clearing"], here["regrowth"]))
+                    areas[categories[str(year)]] += area
+            yield " ".join([title, *(figure(areas[name]) for name in CATEGORIES)])
+
+
+def check_by_area(layers, ground, warnings):
+    for year in YEARS:
+        option = "--by-area", str(year)
+        if year not in years_of(layers):
+            output = run(layers, *option, exit_code=1)
+            [message] = output.stderr.splitlines()
+            assert output.stdout == "" and str(year) in message, layers
+            seen.add("no report")
+            continue
+        exact, rounded = run(layers, *option, "--exact"), run(layers, *option)
+        assert unpadded(exact) == list(model_by_area(layers, ground, year, square_meters)), layers
+        assert unpadded(rounded) == list(model_by_area(layers, ground, year, hectares)), layers
+        assert exact.stderr.splitlines() == warnings, layers
+
+
 def check_refusal(layers, *options):
     """Checks that a map is refused just when it has an idle hole, and for the first one."""
     refusal = next(model_refusals(layers), None)
@@ -396,11 +431,12 @@ for (seed, reach), has_years in product(maps, [False, True]):
     whole = (area for cell, area in expected.items() if (cell[0], cell[3]) == ("territory", year))
     assert check_trapezoids(layers) == sum(whole), seed
     check_rotation(layers, ground, warnings)
+    check_by_area(layers, ground, warnings)
     seen |= {cell[-1] for cell in expected}
 assert seen == {
     *CATEGORIES, *ROTATION_COLUMNS,
     "gardens", "outside_gardens", "..Y", "Y..Y", "Y", "Y..", "several spans",
     "", "A", "B", "A; B",
     "unused", ALSO_CLEARED, NO_CLEARING,
-    "refused", "accepted",
+    "refused", "accepted", "no report",
 }, seen
