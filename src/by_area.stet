@@ -1,6 +1,7 @@
 // Puts the named areas side by side, with the ledger's rows for one year.
-import ./history { Year }
-import ./ledger { Row, Scope }
+import ./area { Denominator }
+import ./history { Category, Year }
+import ./ledger { Row, Scope, Section, held_in, patches_in, total_in, total_of }
 import ./overlay { Outline, Patch }
 
 pub data Line { scope: Scope, row: Row }
@@ -12,12 +13,35 @@ pub data Page { year: Year, outside_gardens: Table, gardens: Table }
 
 pub type Refusal = no_named_area | no_report
 
+// The row is that of just the patches that are in the account that year, each once.
+spec fn is_row_of(row: Row, patches: [Patch], year: Year, is_garden: Bool) -> Bool {
+  row.year == year and row.counts(held_in(patches, is_garden, year))
+}
+
+spec fn Table.counts(self, patches: [Patch], year: Year, is_garden: Bool) -> Bool {
+  is_row_of(@total, patches, year, is_garden) and every line in @lines {
+    is_row_of(line.row, patches_in(patches, line.scope), year, is_garden)
+  }
+}
+
+spec fn Table.scopes(self) -> [Scope] { @lines.map(line => line.scope) }
+
+spec fn Page.counts(self, patches: [Patch]) -> Bool {
+  @outside_gardens.counts(patches, @year, is_garden: false)
+    and @gardens.counts(patches, @year, is_garden: true)
+}
+
 fn Line.new(patches: [Patch], scope: Scope, year: Year, is_garden: Bool) -> Line {
+  claim result.scope == scope and is_row_of(result.row, patches_in(patches, scope), year, is_garden)
+
   included = patches.filter(patch => scope.includes(patch.ground))
+  prove identical(included[..], patches_in(patches, scope))
   Line { scope, row: Row(included, is_garden, year) }
 }
 
 fn Table.new(patches: [Patch], scopes: [Scope], year: Year, is_garden: Bool) -> Table {
+  claim result.scopes() == scopes and result.counts(patches, year, is_garden)
+
   lines = scopes.map(scope => Line(patches, scope, year, is_garden))
 
   // Every patch is in some line. Adding up the lines would count it twice where two areas overlap.
@@ -25,6 +49,19 @@ fn Table.new(patches: [Patch], scopes: [Scope], year: Year, is_garden: Bool) -> 
 }
 
 pub fn Page.new(outlines: [Outline], patches: [Patch], year: Year) -> Page {
+  spec has_named_area = any outline in outlines { outline.role is :named_area(_) }
+  spec has_report = any outline in outlines {
+    outline.role == :clearing(year) or outline.role == :regrowth(year)
+  }
+
+  claim (fails Refusal.no_named_area) == not has_named_area
+  claim (fails Refusal.no_report) == (has_named_area and not has_report)
+  claim if succeeds { result.year == year and result.counts(patches) }
+  claim if succeeds {
+    [Scope.whole_territory] + result.gardens.scopes() == ledger.listed_scopes(outlines)
+      and result.outside_gardens.scopes() == result.gardens.scopes()
+  }
+
   scopes = ledger.scopes_of(outlines)[1..]  // The first is the whole territory.
   if scopes.is_empty() { fail Refusal.no_named_area }
   if not ledger.years_of(outlines).has(year) { fail Refusal.no_report }
@@ -32,5 +69,114 @@ pub fn Page.new(outlines: [Outline], patches: [Patch], year: Year) -> Page {
     year,
     outside_gardens: Table(patches, scopes, year, is_garden: false),
     gardens: Table(patches, scopes, year, is_garden: true),
+  }
+}
+
+// A line has exactly the figures of the ledger's row for its section, year and account, and the
+// total has the whole territory's.
+pub proof fn figures_are_the_ledgers(
+  account: Table,
+  section: Section,
+  patches: [Patch],
+  is_garden: Bool,
+  at: Size,
+  category: Category,
+  d: Denominator,
+) {
+  spec rows = if is_garden { section.gardens.rows } else { section.outside_gardens.rows }
+
+  require section.counts(patches), at < rows.size, account.counts(patches, rows[at].year, is_garden)
+
+  spec figure = rows[at].areas[Int(category)].numerator(d)
+  claim every line in account.lines {
+    if line.scope == section.scope { line.row.areas[Int(category)].numerator(d) == figure }
+  }
+
+  claim if section.scope == :whole_territory {
+    account.total.areas[Int(category)].numerator(d) == figure
+  }
+}
+
+// However the named areas overlap, the twelve totals count no ground twice and leave none out.
+pub proof fn totals_add_up(page: Page, patches: [Patch], d: Denominator) {
+  require page.counts(patches)
+  claim page.outside_gardens.total.total(d) + page.gardens.total.total(d) == total_of(patches, d)
+
+  ledger.categories_share_out(held_in(patches, false, page.year), page.year, d)
+  ledger.categories_share_out(held_in(patches, true, page.year), page.year, d)
+  prove page.outside_gardens.total.total(d) == total_of(held_in(patches, false, page.year), d)
+  prove page.gardens.total.total(d) == total_of(held_in(patches, true, page.year), d)
+}
+
+// If each patch is in just one line, a total is the sum of the figures above it.
+pub proof fn separate_lines_add_up(
+  account: Table,
+  patches: [Patch],
+  year: Year,
+  is_garden: Bool,
+  category: Category,
+  d: Denominator,
+) {
+  require account.counts(patches, year, is_garden)
+  require every patch in patches {
+    account.lines.count(line => line.scope.includes(patch.ground)) == 1
+  }
+
+  claim account.lines.sum(line => line.row.areas[Int(category)].numerator(d))
+    == account.total.areas[Int(category)].numerator(d)
+
+  counted = counted_in(patches, year, is_garden, category)
+  prove account.total.areas[Int(category)].numerator(d) == total_of(counted, d)
+  prove every line in account.lines {
+    line.row.areas[Int(category)].numerator(d) == counted.sum(patch => line.share_of(patch, d))
+  } by {
+    figure_is_sum_of_shares(line, patches, year, is_garden, category, d)
+  }
+
+  prove every patch in counted {
+    account.lines.sum(line => line.share_of(patch, d)) == patch.area.numerator(d)
+  } by {
+    counts_in_each_of_its_lines(patch, account.lines, d)
+  }
+
+  sum_by_rows_or_columns(
+    account.lines,
+    counted,
+    (line, patch) => line.share_of(patch, d),
+    line => line.row.areas[Int(category)].numerator(d),
+    patch => patch.area.numerator(d),
+  )
+}
+
+spec fn counted_in(patches: [Patch], year: Year, is_garden: Bool, category: Category) -> [Patch] {
+  held_in(patches, is_garden, year).filter(patch => patch.ground.history.category(year) == category)
+}
+
+spec fn Line.share_of(self, patch: Patch, d: Denominator) -> Int {
+  if @scope.includes(patch.ground) { patch.area.numerator(d) } else { 0 }
+}
+
+proof fn counts_in_each_of_its_lines(patch: Patch, lines: [Line], d: Denominator) {
+  claim lines.sum(line => line.share_of(patch, d))
+    == lines.count(line => line.scope.includes(patch.ground)) * patch.area.numerator(d)
+
+  if lines.size > 0 {
+    counts_in_each_of_its_lines(patch, lines[..lines.size - 1], d)
+  }
+}
+
+proof fn figure_is_sum_of_shares(
+  line: Line,
+  patches: [Patch],
+  year: Year,
+  is_garden: Bool,
+  category: Category,
+  d: Denominator,
+) {
+  claim total_in(held_in(patches_in(patches, line.scope), is_garden, year), year, category, d)
+    == counted_in(patches, year, is_garden, category).sum(patch => line.share_of(patch, d))
+
+  if patches.size > 0 {
+    figure_is_sum_of_shares(line, patches[..patches.size - 1], year, is_garden, category, d)
   }
 }

@@ -61,24 +61,24 @@ pub spec fn total_of(patches: [Patch], d: Denominator) -> Int {
   patches.sum(patch => patch.area.numerator(d))
 }
 
-spec fn total_in(patches: [Patch], year: Year, category: Category, d: Denominator) -> Int {
+pub spec fn total_in(patches: [Patch], year: Year, category: Category, d: Denominator) -> Int {
   patches.sum(patch => {
     if patch.ground.history.category(year) == category { patch.area.numerator(d) } else { 0 }
   })
 }
 
-proof fn categories_share_out(patches: [Patch], year: Year, d: Denominator) {
+pub proof fn categories_share_out(patches: [Patch], year: Year, d: Denominator) {
   claim Category.all.sum(category => total_in(patches, year, category, d)) == total_of(patches, d)
 
   if patches.size > 0 { categories_share_out(patches[..patches.size - 1], year, d) }
 }
 
-spec fn Row.total(self, d: Denominator) -> Int {
+pub spec fn Row.total(self, d: Denominator) -> Int {
   Category.all.sum(category => @areas[Int(category)].numerator(d))
 }
 
 // Each of the row's areas is that of just the patches that are in its category that year.
-spec fn Row.counts(self, patches: [Patch]) -> Bool {
+pub spec fn Row.counts(self, patches: [Patch]) -> Bool {
   every category: Category {
     every d: Denominator {
       @areas[Int(category)].numerator(d) == total_in(patches, @year, category, d)
@@ -103,7 +103,7 @@ fn area_in(patches: [Patch], year: Year, category: Category) -> Area {
 }
 
 // The patches that are gardens in that year, or else those that aren't.
-spec fn held_in(patches: [Patch], is_garden: Bool, year: Int) -> [Patch] {
+pub spec fn held_in(patches: [Patch], is_garden: Bool, year: Int) -> [Patch] {
   patches.filter(patch => patch.ground.garden_years.has(year) == is_garden)
 }
 
@@ -211,7 +211,7 @@ pub spec fn patches_in(patches: [Patch], scope: Scope) -> [Patch] {
 }
 
 // The section's figures are those of just the patches in its own scope, with the gardens apart.
-spec fn Section.counts(self, patches: [Patch]) -> Bool {
+pub spec fn Section.counts(self, patches: [Patch]) -> Bool {
   included = patches_in(patches, @scope)
   (every d: Denominator { @area.numerator(d) == total_of(included, d) })
     and @gardens.counts(included, is_garden: true)
