@@ -126,7 +126,6 @@ pub proof fn separate_lines_add_up(
     == account.total.areas[Int(category)].numerator(d)
 
   counted = counted_in(patches, year, is_garden, category)
-  prove account.total.areas[Int(category)].numerator(d) == total_of(counted, d)
   prove every line in account.lines {
     line.row.areas[Int(category)].numerator(d) == counted.sum(patch => line.share_of(patch, d))
   } by {
