@@ -1,6 +1,6 @@
 # Forest Clearing Year Ledger
 
-Overlays yearly clearing and regrowth outlines on a territory, slices them into exact trapezoids, and gives each a history. It prints first-time clearing, repeat clearing and regrowth by year and by named area, with the community's gardens in a separate account. It can also show how the gardens rotate.
+Overlays yearly clearing and regrowth outlines on a territory, slices them into exact trapezoids, and gives each a history. It prints first-time clearing, repeat clearing and regrowth by year and by named area, with the community's gardens in a separate account. It can also put one year's named areas side by side, or show how the gardens rotate.
 
 ## Running it
 
@@ -31,6 +31,25 @@ Each figure is rounded to the nearest square meter, so a row's printed figures m
 | `--csv` | the ledger for a spreadsheet, with or without `--exact` |
 | `--trapezoids` | CSV of each trapezoid, in place of the ledger: the x of its two sides, the y of its four corners, its account, its named areas and its history |
 | `--rotation` | the gardens' [rotation](#rotation), in place of the ledger. It works with `--exact` and `--csv`, but not with `--trapezoids` |
+| `--by-area YEAR` | [one year by area](#one-year-by-area), in place of the ledger. It works with `--exact`, but not with `--csv`, `--rotation` or `--trapezoids` |
+
+## One year by area
+
+Add `--by-area 2023` to the command above, and it prints [example/by-area.txt](example/by-area.txt), which begins:
+
+    == 2023 by area ==
+
+    Outside gardens
+    Where                    First clearing  Repeat clearing  Regrowth  Still cleared  Still regrowing  Never cleared
+    Area: Upper River                1.0833           1.9167    0.0000         0.0000           2.0833        90.9167
+    Outside the named areas          0.0000           0.0000    0.0000        10.0000           0.0000        90.0000
+    Total                            1.0833           1.9167    0.0000        10.0000           2.0833       180.9167
+
+A table for "Community gardens" follows. Both are always printed, even if all their figures are zero. Each row has the figures that the ledger gives it for that year and account, and the rows are in the ledger's order.
+
+"Total" is all the ground in the rows above it, which is the whole territory's in that account. **Ground where named areas overlap is in each of their rows, but only once in the total,** so a column that's added up by hand may come to more. A total is worked out exactly, and only then rounded.
+
+A YEAR that isn't from 1000 to 9999 is a wrong option. A run with no named area is invalid input, and so is a year with no clearing or regrowth report, since a page of zeros would say that nothing was cleared. A report that misses the territory still counts. The warnings and the other refusals are the ledger's.
 
 ## Gardens' years
 
@@ -130,6 +149,13 @@ Warnings on standard error tell of gardens with only a `year`, of outlines that 
 - "In use" is exactly the sum of the four figures before it.
 - "In use" less "Left fallow" is exactly the next row's "Carried over", if each patch's years are those of some of the gardens. That's proved of each trapezoid, but handing it to its patch is only tested.
 
+**Proved,** for one year by area, given the outlines and the patches:
+- It's refused just when there's no named area, or no report for that year.
+- Each table has a row for each of the ledger's sections after the whole territory, in the same order.
+- A row has exactly the ledger's figures for its section, year and account, and "Total" has the whole territory's.
+- The two "Total" rows add up exactly to the area of the patches, however the named areas overlap.
+- If each patch is in just one row, each total is exactly the sum of the figures above it. That no patch is missing from all the rows is only tested.
+
 The proofs are about runs that finish, and don't rule out a crash. They stop short of the sweep, which slices the map and finds the rings around each trapezoid.
 
 **Checked on every run.** If one of these failed, the program would stop and print no ledger:
@@ -145,4 +171,4 @@ The proofs are about runs that finish, and don't rule out a crash. They stop sho
 - Reading the files and their years, matching the spellings of a name, and listing the outlines that miss the territory.
 - That fractions are in their lowest terms, and all the printing: the tables, each kind of CSV, the warnings and the refusals.
 
-The tests compare exact results with two independent models, and one of those also works out the tables, the rotation, the warnings, which holes are refused, and each trapezoid's account, names and history. They run a polygon with 40,000 holes, and a territory of 6,500 outlines and 350,000 corners, which takes about 5 seconds and 400 MB. Eight times as many outlines take about 2 minutes and 3 GB. Gardens' years cost more where gardens overlap: with 5,000 crowded ones over 70 years, the smaller territory takes about 25 seconds and 1 GB, and its rotation 35 seconds. Time grows much faster with thousands of named areas, or with tens of thousands of outlines along one north-south line.
+The tests compare exact results with two independent models, and one of those also works out the tables, the rotation, each year by area, the warnings, which holes are refused, and each trapezoid's account, names and history. They run a polygon with 40,000 holes, and a territory of 6,500 outlines and 350,000 corners, which takes about 5 seconds and 400 MB. Eight times as many outlines take about 2 minutes and 3 GB. Gardens' years cost more where gardens overlap: with 5,000 crowded ones over 70 years, the smaller territory takes about 25 seconds and 1 GB, and its rotation 35 seconds. Time grows much faster with thousands of named areas, or with tens of thousands of outlines along one north-south line.

@@ -8,6 +8,11 @@ example=$(dirname "$0")/../example
   --gardens "$example/gardens.geojson" > out
 diff "$example/ledger.txt" out
 
+"$PROGRAM" --territory "$example/territory.geojson" --areas "$example/areas.geojson" \
+  --clearing "$example/clearing.geojson" --regrowth "$example/regrowth.geojson" \
+  --gardens "$example/gardens.geojson" --by-area 2023 > out
+diff "$example/by-area.txt" out
+
 "$PROGRAM" --territory "$example/territory.geojson" \
   --clearing "$example/clearing.geojson" --regrowth "$example/regrowth.geojson" \
   --gardens "$example/shifting-gardens.geojson" --rotation > out
