@@ -113,6 +113,13 @@ Warnings on standard error tell of gardens with only a `year`, of outlines that 
 
 ## How far to trust it
 
+The program first *sweeps* the map: it slices it into trapezoids, and finds which of the outlines' rings go around each. Trapezoids with the same report years, garden years and named areas make one *patch*. It then adds up the patches for each *section*, which is the whole territory, a named area, or the ground outside the named areas.
+
+These limits apply to all that's proved below:
+- **The sweep isn't proved, and nor is handing each trapezoid to its patch.** So it's only checked and tested that the patches cover the territory, with no ground counted twice.
+- The sums are of exact areas. Each rounded figure may be off by half a square meter, so printed figures may not quite add up.
+- The proofs are about runs that finish, and don't rule out a crash.
+
 **Proved,** for a patch of ground, given the years of the reports that cover it:
 - Repeating or reordering reports changes nothing.
 - It's a first clearing in the year of its earliest clearing report, and in no other.
@@ -126,11 +133,11 @@ Warnings on standard error tell of gardens with only a `year`, of outlines that 
 - It's left out just when no polygon of the territory covers it. A hole only takes ground from its own polygon.
 - It has the clearing years, regrowth years and names of all the outlines that cover it, and of no others.
 - It's a garden in just the years when some garden that covers it holds. Its spans of years are in order, with at least one year between any two.
-- It marks just the rings around it as enclosing ground. It marks a hole as taking ground away just when it's in that hole, in its polygon's first ring, and in none of that polygon's other holes.
+- For the check of the holes, it marks just the rings around it as enclosing ground. It marks a hole as taking ground away just when it lies in that hole and in the polygon's first ring, but in none of the polygon's other holes.
 - Adding it to a patch adds exactly its width times its mean height, and changes no other patch.
 
 **Proved,** for the input, given those marks and the grid that's recorded for each file:
-- A hole is reported just when some hole is marked as enclosing ground but not as taking any away, and the one that's reported is such a hole.
+- The check of the holes fails just when some hole encloses ground but takes none away, and it picks out such a hole.
 - No two files that are accepted have different grids, and a file's grid is refused just when an earlier file has another. Reading a grid's name, and telling whether two names are one grid, are only tested.
 
 **Proved,** for the ledger, given the outlines and the patches:
@@ -139,30 +146,28 @@ Warnings on standard error tell of gardens with only a `year`, of outlines that 
 - Each yearly figure is the sum of just the patches in its section and category, with those that are gardens that year apart from the rest. A category's total is the sum of its yearly figures, and a row's area is the sum of its categories.
 - A category's sum over both accounts is that of all the section's patches in it, whatever the gardens' years.
 - The accounts' areas are by year just when some garden has a first or last year.
-- In every year, the categories add up exactly to the area of the section's patches.
-- Ground that's reported as regrown is counted, or was regrowing already, or is in just one of the two figures of regrowth that's set aside.
+- In every year, the categories of both accounts add up exactly to the area of the section's patches.
+- Ground that's reported as regrown is counted, or was regrowing already, or is set aside for just one reason: it was also cleared that year, or was never cleared.
 - An exact figure is its area's true value, and a rounded one is the nearest square meter, with a half rounded up. Only an area of exactly zero is taken for none.
 
 **Proved,** for the rotation, given the outlines and the patches:
 - It has the ledger's sections, and each has one row for each year that's some garden's first or last, from the earliest, and no others.
 - Each figure is the sum of just the patches in its section that fit its column.
 - "In use" is exactly the sum of the four figures before it.
-- "In use" less "Left fallow" is exactly the next row's "Carried over", if each patch's years are those of some of the gardens. That's proved of each trapezoid, but handing it to its patch is only tested.
+- "In use" less "Left fallow" is exactly the next row's "Carried over", if each patch has its trapezoids' garden years.
 
 **Proved,** for one year by area, given the outlines and the patches:
-- It's refused just when there's no named area, or no report for that year.
+- Apart from the ledger's refusals, it's refused just when there's no named area, or that year has neither a clearing nor a regrowth report.
 - Each table has a row for each of the ledger's sections after the whole territory, in the same order.
 - A row has exactly the ledger's figures for its section, year and account, and "Total" has the whole territory's.
 - The two "Total" rows add up exactly to the area of the patches, however the named areas overlap.
-- If each patch is in just one row, each total is exactly the sum of the figures above it. That no patch is missing from all the rows is only tested.
-
-The proofs are about runs that finish, and don't rule out a crash. They stop short of the sweep, which slices the map and finds the rings around each trapezoid.
+- If no named areas overlap, and every patch is in some row, each total is exactly the sum of the figures above it. That every patch is in some row is only tested.
 
 **Checked on every run.** If one of these failed, the program would stop and print no ledger:
 - No trapezoid, and no gap between outlines, is inside out, as one would be if the sweep missed a crossing.
 - The trapezoids add up to the areas of the rings around them, as measured from the rings' corners without the sweep. This is one exact sum, in which each ring has its own weight, so ground that's given to the wrong outlines upsets it. Mistakes that cancel, such as two equal pieces that trade places, would pass.
 - The patches add up exactly to the territory's area, as found by sweeping its boundary alone.
-- If no garden has years, no patch moves between the ledger's accounts.
+- If no garden has years, no patch moves between the ledger's accounts. This one is skipped with `--by-area`, `--rotation` and `--trapezoids`.
 - Reducing a fraction leaves no remainder. The proof of the exact figures rests on this.
 
 **Only tested:**
@@ -171,4 +176,4 @@ The proofs are about runs that finish, and don't rule out a crash. They stop sho
 - Reading the files and their years, matching the spellings of a name, and listing the outlines that miss the territory.
 - That fractions are in their lowest terms, and all the printing: the tables, each kind of CSV, the warnings and the refusals.
 
-The tests compare exact results with two independent models, and one of those also works out the tables, the rotation, each year by area, the warnings, which holes are refused, and each trapezoid's account, names and history. They run a polygon with 40,000 holes, and a territory of 6,500 outlines and 350,000 corners, which takes about 5 seconds and 400 MB. Eight times as many outlines take about 2 minutes and 3 GB. Gardens' years cost more where gardens overlap: with 5,000 crowded ones over 70 years, the smaller territory takes about 25 seconds and 1 GB, and its rotation 35 seconds. Time grows much faster with thousands of named areas, or with tens of thousands of outlines along one north-south line.
+The tests compare exact results with two independent models, and one of those also works out the tables, the rotation, each year by area, the warnings, which holes are refused, and each trapezoid's account, names and history. They run a polygon with 40,000 holes, and a territory of 6,500 outlines and 350,000 corners, which takes about 5 seconds and 400 MB. Eight times as many outlines take about 2 minutes and 3 GB. Gardens' years cost more where gardens overlap: with 5,000 crowded ones over 70 years, the smaller territory takes about 25 seconds and 1 GB, and its rotation 35 seconds. Time grows much faster with thousands of named areas, or with tens of thousands of outlines along one north-south line. Clearings that are traced a little differently each year are much slower too: 325 of them over 20 years take about 2 minutes and 5 GB ([REVIEWS.md](REVIEWS.md)).
