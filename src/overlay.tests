@@ -1,3 +1,4 @@
+import ./history { Category }
 import ./shapes { box, outline, ring }
 
 // Returns the exact area that was cleared in just these years, in a territory 10 meters square.
@@ -49,4 +50,39 @@ test "a territory may have overlapping parts and holes" {
   ]
   expect "{territory_area(outlines).exact()}" == "196"
   expect Overlay(outlines).unused_outlines == [2, 3]
+}
+
+// All that any table or warning says of some ground: its category in each year, and whether
+// regrowth was set aside then.
+fn printed_of(history: History) -> List<(Category, Bool)> {
+  List.filled_by(6, at => {
+    year = 2020 + at
+    is_uncounted = history.cleared.has(year) or history.category(year) is :never_cleared
+    (history.category(year), history.regrown.has(year) and is_uncounted)
+  })
+}
+
+// Time and memory grow with the patches, and n retraced outlines can overlap in 2^n ways.
+test "ground is one patch unless something that's printed tells it apart" {
+  // There's a square meter for each set of reports that five years can have.
+  var outlines: List<Outline> = [outline(:territory, box(0, 0, 1024, 1))]
+  var expected = Map<List<(Category, Bool)>, Int>()
+  for reports in 0..1024 {
+    var history = History {}
+    for at in 0..5 {
+      if (reports >> at) % 2 == 1 { history.cleared.push(2020 + at) }
+      if (reports >> (at + 5)) % 2 == 1 { history.regrown.push(2020 + at) }
+    }
+
+    square = box(reports, 0, reports + 1, 1)
+    for year in history.cleared { outlines.push(outline(:clearing(year), square)) }
+    for year in history.regrown { outlines.push(outline(:regrowth(year), square)) }
+    expected.increment(printed_of(history))
+  }
+
+  patches = Overlay(outlines).patches
+  expect patches.size == expected.size
+  for patch in patches {
+    expect expected.get(printed_of(patch.ground.history)) == patch.area.rounded()
+  }
 }
