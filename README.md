@@ -113,7 +113,7 @@ Warnings on standard error tell of gardens with only a `year`, of outlines that 
 
 ## How far to trust it
 
-The program first *sweeps* the map: it slices it into trapezoids, and finds which of the outlines' rings go around each. Trapezoids with the same report years, garden years and named areas make one *patch*. It then adds up the patches for each *section*, which is the whole territory, a named area, or the ground outside the named areas.
+The program first *sweeps* the map: it slices it into trapezoids, and finds which of the outlines' rings go around each. Trapezoids with the same report years, garden years and named areas make one *patch*, once the reports that only repeat how the ground lay are left out. It then adds up the patches for each *section*, which is the whole territory, a named area, or the ground outside the named areas.
 
 These limits apply to all that's proved below:
 - **The sweep isn't proved, and nor is handing each trapezoid to its patch.** So it's only checked and tested that the patches cover the territory, with no ground counted twice.
@@ -122,6 +122,7 @@ These limits apply to all that's proved below:
 
 **Proved,** for a patch of ground, given the years of the reports that cover it:
 - Repeating or reordering reports changes nothing.
+- Leaving out the reports that only repeat how it lay changes no year's category, how it began any year, or which regrowth is set aside. Each year that's kept has a change, or regrowth that's set aside.
 - It's a first clearing in the year of its earliest clearing report, and in no other.
 - A later clearing report counts just when regrowth was reported in a year between it and the clearing report before it.
 - It counts as regrowth just when it lay cleared, and is reported as regrown but not as cleared.
@@ -176,4 +177,6 @@ These limits apply to all that's proved below:
 - Reading the files and their years, matching the spellings of a name, and listing the outlines that miss the territory.
 - That fractions are in their lowest terms, and all the printing: the tables, each kind of CSV, the warnings and the refusals.
 
-The tests compare exact results with two independent models, and one of those also works out the tables, the rotation, each year by area, the warnings, which holes are refused, and each trapezoid's account, names and history. They run a polygon with 40,000 holes, and a territory of 6,500 outlines and 350,000 corners, which takes about 5 seconds and 400 MB. Eight times as many outlines take about 2 minutes and 3 GB. Gardens' years cost more where gardens overlap: with 5,000 crowded ones over 70 years, the smaller territory takes about 25 seconds and 1 GB, and its rotation 35 seconds. Time grows much faster with thousands of named areas, or with tens of thousands of outlines along one north-south line. Clearings that are traced a little differently each year are much slower too: 325 of them over 20 years take about 2 minutes and 5 GB ([REVIEWS.md](REVIEWS.md)).
+The tests compare exact results with two independent models, and one of those also works out the tables, the rotation, each year by area, the warnings, which holes are refused, and each trapezoid's account, names and history. They run a polygon with 40,000 holes, and a territory of 6,500 outlines and 350,000 corners, which takes about 5 seconds and 400 MB. Eight times as many outlines take about 2 minutes and 3 GB. Gardens' years cost more where gardens overlap: with 5,000 crowded ones over 70 years, the smaller territory takes about 25 seconds and 1 GB, and its rotation 35 seconds. Time grows much faster with thousands of named areas, or with tens of thousands of outlines along one north-south line.
+
+Clearings that are traced afresh each year, with corners that wander by up to 10 m, make millions of trapezoids. 325 of them over 20 years take about 16 seconds and 400 MB, and 175 over 37 years about 30 seconds and 450 MB ([test/retraced.py](test/retraced.py), which the tests run at the first size). Retraced outlines still cost more where each year's tracing matters, as it does for gardens of one year each, and for regrowth with no earlier clearing. 325 of either over 20 years take about 2 minutes and 4 to 5 GB.

@@ -44,6 +44,81 @@ pub fn History.category(self, year: Year) -> Category {
   }
 }
 
+spec fn History.sets_regrowth_aside(self, year: Year) -> Bool {
+  @regrown.has(year) and (@cleared.has(year) or @category(year) == :never_cleared)
+}
+
+// A repeat only says how the ground lay already, and no report of the other kind disputes it.
+spec fn History.is_repeat(self, year: Year, reported: Condition) -> Bool {
+  @condition_before(year) == reported and not (@cleared.has(year) and @regrown.has(year))
+}
+
+spec fn History.is_short_for(self, full: History) -> Bool {
+  every year: Year {
+    @cleared.has(year) == (full.cleared.has(year) and not full.is_repeat(year, :cleared))
+      and @regrown.has(year) == (full.regrown.has(year) and not full.is_repeat(year, :regrowing))
+  }
+}
+
+// Leaves out the reports that change no figure and no warning. It's called for every trapezoid, so
+// it compares each report with the one before, which is quicker than asking how the ground lay.
+pub fn History.without_repeats(self) -> History {
+  require @cleared.is_sorted(), @regrown.is_sorted()
+  claim every year: Year {
+    result.condition_before(year) == @condition_before(year)
+      and result.category(year) == @category(year)
+      and result.sets_regrowth_aside(year) == @sets_regrowth_aside(year)
+  } by {
+    repeats_change_nothing(result, self, year)
+  }
+
+  claim every year: Year {
+    if result.cleared.has(year) or result.regrown.has(year) {
+      @category(year).is_change or @sets_regrowth_aside(year)
+    }
+  }
+
+  var kept = History {}
+  for at, year in @cleared {
+    invariant kept.regrown.is_empty()
+    invariant every other: Year {
+      kept.cleared.has(other) == (@cleared[..at].has(other) and not @is_repeat(other, :cleared))
+    }
+
+    if at == 0 or @regrown.any(regrown => @cleared[at - 1] < regrown <= year) {
+      kept.cleared.push(year)
+    }
+  }
+
+  for at, year in @regrown {
+    invariant every other: Year {
+      kept.regrown.has(other) == (@regrown[..at].has(other) and not @is_repeat(other, :regrowing))
+    }
+
+    if at == 0
+        or @cleared.all(cleared => cleared > year)
+        or @cleared.any(cleared => @regrown[at - 1] <= cleared <= year) {
+      kept.regrown.push(year)
+    }
+  }
+
+  kept
+}
+
+proof fn repeats_change_nothing(short: History, full: History, year: Year) {
+  require short.is_short_for(full)
+  claim short.condition_before(year) == full.condition_before(year)
+  claim short.category(year) == full.category(year)
+  claim short.sets_regrowth_aside(year) == full.sets_regrowth_aside(year)
+  decreases year
+
+  if year > 1000 {
+    repeats_change_nothing(short, full, year - 1)
+    condition_follows_category(short, year - 1, year)
+    condition_follows_category(full, year - 1, year)
+  }
+}
+
 // Lists the clearings and regrowths that count, from the earliest.
 pub fn History.changes(self) -> List<(Year, Category)> {
   claim every at in 1..result.size { result[at - 1].0 < result[at].0 }

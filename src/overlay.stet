@@ -50,7 +50,8 @@ pub data Ground {
   named_areas: List<Text> = [],
 }
 
-// All the trapezoids about which the same things are known. They needn't touch.
+// All the trapezoids about which the same things are known, apart from reports that only repeat
+// earlier ones. They needn't touch.
 pub data Patch { ground: Ground, area: Area }
 
 pub data Overlay {
@@ -240,8 +241,11 @@ pub fn Overlay.new(outlines: [Outline]) -> Overlay {
   var holes = HoleSurvey(ring_table)
   audit.checked_slice(ring_table.rings, (trapezoid, windings) => {
     holes.add(windings)  // Holes outside the territory count too.
-    coverage = coverage_of(ring_table, windings) else return
+    var coverage = coverage_of(ring_table, windings) else return
     for index in coverage.outlines { is_used[index] = true }
+
+    // Otherwise a clearing that's traced afresh in n years could make 2^n patches.
+    coverage.ground.history = coverage.ground.history.without_repeats()
     add_to_patch(edit areas, coverage.ground, trapezoid)
   })
 

@@ -16,12 +16,13 @@ test "overlapping reports from one year cover their union" {
 
 test "where slanted outlines overlap, the area is a fraction" {
   reports = [
-    outline(:clearing(2021), ring([(0, 0), (1, 2), (0, 2)])),
+    outline(:clearing(2022), ring([(0, 0), (1, 2), (0, 2)])),
+    outline(:regrowth(2021), box(0, 0, 10, 10)),
     outline(:clearing(2020), ring([(0, 0), (1, 0), (0, 1)])),
   ]
-  expect cleared_in([2020, 2021], reports) == "0 1/6"
+  expect cleared_in([2020, 2022], reports) == "0 1/6"
   expect cleared_in([2020], reports) == "0 1/3"
-  expect cleared_in([2021], reports) == "0 5/6"
+  expect cleared_in([2022], reports) == "0 5/6"
 }
 
 test "ground outside the territory isn't counted" {
