@@ -702,6 +702,52 @@ test "--rotation prints a table for each section" with scenarios {
   })
 }
 
+test "a replanted fallow is from regrowing, unless an earlier report says otherwise"
+    with scenarios {
+  with_tool(() => {
+    write_file("c", collection([plot(0, 0, 100, 100, 2000), plot(0, 100, 300, 200, 2015)]))
+    write_file("g", collection([
+      garden(0, 0, 200, 200, `"first_year":2000,"last_year":2003`),
+      garden(0, 0, 300, 200, `"first_year":2015`),
+      garden(1000, 0, 1100, 50, `"last_year":2003`),
+      garden(1000, 0, 1100, 50, `"first_year":2015,"last_year":2015`),
+    ]))
+    rotation = """
+      == Whole territory (200.0000 ha) ==
+
+      Year  Carried over  From never cleared  From regrowing  From cleared  In use  Left fallow
+      2000        0.5000              4.0000          0.0000        0.0000  4.5000       0.0000
+      2003        4.5000              0.0000          0.0000        0.0000  4.5000       4.5000
+      2015        0.0000              2.0000          3.5000        1.0000  6.5000       0.5000
+
+      """
+    command = "--territory t --clearing c --gardens g"
+    expect run_command("{command} --rotation") == CommandResult { stdout: rotation }
+
+    // Elsewhere, a garden is still no report.
+    ledger = """
+      == Whole territory (200.0000 ha) ==
+
+      Outside gardens: area by year
+      Year   First clearing  Repeat clearing  Regrowth  Still cleared  Still regrowing  Never cleared      Area
+      2000           0.0000           0.0000    0.0000         0.0000           0.0000       195.5000  195.5000
+      2015           0.0000           0.0000    0.0000         0.0000           0.0000       193.5000  193.5000
+      Total          0.0000           0.0000    0.0000
+
+      Community gardens: area by year
+      Year   First clearing  Repeat clearing  Regrowth  Still cleared  Still regrowing  Never cleared    Area
+      2000           1.0000           0.0000    0.0000         0.0000           0.0000         3.5000  4.5000
+      2015           3.0000           0.0000    0.0000         1.0000           0.0000         2.5000  6.5000
+      Total          4.0000           0.0000    0.0000
+
+      """
+    expect run_command(command) == CommandResult { stdout: ledger }
+    expect run_command("{command} --trapezoids").stdout
+      .lines()
+      .has("1000,1100,0,0,50,50,gardens ..2003 2015,,")
+  })
+}
+
 test "--rotation writes exact CSV, with rows for a garden that misses the territory"
     with scenarios {
   with_tool(() => {
