@@ -32,6 +32,17 @@ spec fn is_in(column: Column, ground: Ground, year: Year) -> Bool {
 fn Column.includes(self, ground: Ground, year: Year) -> Bool {
   claim result == is_in(self, ground, year)
 
+  // The community is never said to take new forest where it, or anyone else, has been before.
+  claim if result and self == :from_never_cleared {
+    every earlier: Int {
+      if earlier < year { not ground.garden_years.has(earlier) }
+    }
+  }
+
+  claim if result and self == :from_never_cleared {
+    every cleared in ground.history.cleared { cleared >= year }
+  }
+
   if not ground.garden_years.has(year) { return false }
   is_new = not ground.garden_years.has(year - 1)
   match self {

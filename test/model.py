@@ -167,6 +167,11 @@ def model_rotation(layers, ground):
             before, now, after = (is_garden(here["gardens"], year + step) for step in (-1, 0, 1))
             if now:
                 origin = "carried_over" if before else origins[categories[str(year - 1)]]
+                past = range(CALENDAR[0], year)
+                was_garden = any(is_garden(here["gardens"], earlier) for earlier in past)
+                if origin == "from_never_cleared" and was_garden:
+                    origin = "from_regrowing"
+                    seen.add("replanted")
                 for column in [origin, "in_use"] + ([] if after else ["left_fallow"]):
                     rotation[(*scope, str(year), column)] += area
     return rotation
@@ -438,5 +443,5 @@ assert seen == {
     "gardens", "outside_gardens", "..Y", "Y..Y", "Y", "Y..", "several spans",
     "", "A", "B", "A; B",
     "unused", ALSO_CLEARED, NO_CLEARING,
-    "refused", "accepted", "no report",
+    "refused", "accepted", "no report", "replanted",
 }, seen
