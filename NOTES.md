@@ -16,6 +16,7 @@
 10. Gardens' years only move ground between the two accounts. They never change any category's sum over both.
 11. Rotation balances exactly. "In use" is the sum of the four figures before it, and "In use" less "Left fallow" is the next row's "Carried over".
 12. In `--by-area`, a named area's figures are exactly those that the ledger gives it for that year and account.
+13. In the rotation, ground that was a garden in an earlier year is never "From never cleared".
 
 ## Other rules
 - Clearing wins over regrowth in the same year. The regrowth is set aside with a warning.

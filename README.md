@@ -93,7 +93,7 @@ It has the ledger's sections, warnings and refusals. There's a row for each year
 | Column | Ground that's a garden this year |
 |-|-|
 | Carried over | and was in the year before |
-| From never cleared, From regrowing, From cleared | but wasn't in the year before, by how it lay after the reports of earlier years. This year's reports don't count |
+| From never cleared, From regrowing, From cleared | but wasn't in the year before, by how it lay after the reports of earlier years. This year's reports don't count. Ground with no earlier clearing report is "From regrowing" if it was a garden in any earlier year |
 | In use | all of it, which is the sum of the four figures before |
 | Left fallow | but not in the next. The rest is the next row's "Carried over" |
 
@@ -127,7 +127,7 @@ These limits apply to all that's proved below:
 - A later clearing report counts just when regrowth was reported in a year between it and the clearing report before it.
 - It counts as regrowth just when it lay cleared, and is reported as regrown but not as cleared.
 - It's still regrowing from the year after that until its next clearing report, and at no other time.
-- It begins each year as the ledger left it the year before, whatever is reported that year or later. That's how the rotation says it lay.
+- It begins each year as the ledger left it the year before, whatever is reported that year or later. The rotation starts from that.
 - The history that's worked out for `--trapezoids` has each change that counts, once and in order of year.
 
 **Proved,** for a trapezoid, given its shape and which rings go around it:
@@ -154,6 +154,7 @@ These limits apply to all that's proved below:
 **Proved,** for the rotation, given the outlines and the patches:
 - It has the ledger's sections, and each has one row for each year that's some garden's first or last, from the earliest, and no others.
 - Each figure is the sum of just the patches in its section that fit its column.
+- A patch that was a garden, or was reported as cleared, in an earlier year is never "From never cleared".
 - "In use" is exactly the sum of the four figures before it.
 - "In use" less "Left fallow" is exactly the next row's "Carried over", if each patch has its trapezoids' garden years.
 

@@ -81,6 +81,15 @@ fn later_end(a: Year?, b: Year?) -> Year? { max(try a, try b) }
 
 pub fn GardenYears.has(self, year: Int) -> Bool { @spans.any(span => span.has(year)) }
 
+pub fn GardenYears.has_any_before(self, year: Year) -> Bool {
+  claim result == any earlier: Int { earlier < year and @has(earlier) }
+
+  // The first span's start settles it, or if that's open, any year that's early enough.
+  prove if @spans.first() is some(span) { @has(span.start_order()) }
+
+  @spans.first() is some(span) and span.start_order() < year
+}
+
 // Whether the ground is a garden in some year, or with `false`, whether it isn't in some year.
 pub fn GardenYears.is_ever(self, is_garden: Bool) -> Bool {
   claim result == any year: Int { @has(year) == is_garden }

@@ -1,6 +1,6 @@
 // Adds up where the gardens' ground comes from in each year, and how much of it is left fallow.
 import ./area { Area, Denominator }
-import ./history { Year }
+import ./history { Condition, Year }
 import ./ledger { Scope, area_where, patches_in, total_of }
 import ./overlay { Ground, Outline, Patch }
 
@@ -18,15 +18,25 @@ spec fn is_in(column: Column, ground: Ground, year: Year) -> Bool {
   before = ground.garden_years.has(year - 1)
   now = ground.garden_years.has(year)
   next = ground.garden_years.has(year + 1)
+  ever_before = ground.garden_years.has_any_before(year)
   lay = ground.history.condition_before(year)
   match column {
     :carried_over => now and before
-    :from_never_cleared => now and not before and lay == :never_cleared
-    :from_regrowing => now and not before and lay == :regrowing
+    :from_never_cleared => now and not before and lay == :never_cleared and not ever_before
+    :from_regrowing =>
+      now and not before and (lay == :regrowing or (lay == :never_cleared and ever_before))
     :from_cleared => now and not before and lay == :cleared
     :in_use => now
     :left_fallow => now and not next
   }
+}
+
+// How the ground lay before it was planted that year. An earlier garden shows that it isn't forest,
+// even if no clearing was reported there.
+fn origin(ground: Ground, year: Year) -> Condition {
+  reported = ground.history.condition_before(year)
+  if reported is :never_cleared and ground.garden_years.has_any_before(year) { return :regrowing }
+  reported
 }
 
 fn Column.includes(self, ground: Ground, year: Year) -> Bool {
@@ -47,9 +57,9 @@ fn Column.includes(self, ground: Ground, year: Year) -> Bool {
   is_new = not ground.garden_years.has(year - 1)
   match self {
     :carried_over => not is_new
-    :from_never_cleared => is_new and ground.history.condition_before(year) is :never_cleared
-    :from_regrowing => is_new and ground.history.condition_before(year) is :regrowing
-    :from_cleared => is_new and ground.history.condition_before(year) is :cleared
+    :from_never_cleared => is_new and origin(ground, year) is :never_cleared
+    :from_regrowing => is_new and origin(ground, year) is :regrowing
+    :from_cleared => is_new and origin(ground, year) is :cleared
     :in_use => true
     :left_fallow => not ground.garden_years.has(year + 1)
   }

@@ -39,7 +39,7 @@ test "ground that passes straight to another garden is carried over" {
 test "the earliest and latest years have a year before and after them" {
   expect lines_of([garden(1000, 9999)]) == ["1000: 0 1 0 0 1 0", "9999: 1 0 0 0 1 1"]
   expect lines_of([garden(none, 1000), garden(9999, none)])
-    == ["1000: 1 0 0 0 1 1", "9999: 0 1 0 0 1 0"]
+    == ["1000: 1 0 0 0 1 1", "9999: 0 0 1 0 1 0"]
 }
 
 type Recent = Year where 2020 <= it <= 2029
