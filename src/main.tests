@@ -655,6 +655,44 @@ test "that warning goes by each garden's own properties" with scenarios {
   })
 }
 
+test "a garden's first year in capitals is refused" with scenarios {
+  with_tool(() => {
+    write_file("c", collection([plot(0, 0, 200, 200)]))
+    write_file("g", collection([garden(0, 0, 200, 200, `"FIRST_YEAR":2022`)]))
+    for output in outputs + ["--by-area 2020"] {
+      expect run_command("{every_layer} {output}") == failure(
+        1,
+        `g: "features[0].properties.FIRST_YEAR": has capitals: write it in small letters`,
+      )
+    }
+  })
+}
+
+test "a garden with a year and only a last year gets the warning" with scenarios {
+  with_tool(() => {
+    stdout = """
+      == Whole territory (200.0000 ha) ==
+
+      Outside gardens: area by year
+      Year   First clearing  Repeat clearing  Regrowth  Still cleared  Still regrowing  Never cleared      Area
+      2020           0.0000           0.0000    0.0000         0.0000           0.0000       196.0000  196.0000
+      Total          0.0000           0.0000    0.0000
+
+      Community gardens: area by year
+      Year   First clearing  Repeat clearing  Regrowth  Still cleared  Still regrowing  Never cleared    Area
+      2020           4.0000           0.0000    0.0000         0.0000           0.0000         0.0000  4.0000
+      Total          4.0000           0.0000    0.0000
+
+      """
+    write_file("c", collection([plot(0, 0, 200, 200)]))
+    for year in [`"year":2022`, `"YEAR":2022,"LAST_YEAR":null`] {
+      write_file("g", collection([garden(0, 0, 200, 200, year + `,"last_year":2024`)]))
+      expect run_command("--territory t --clearing c --gardens g")
+        == CommandResult { stdout, stderr: ignored_year("g") }
+    }
+  })
+}
+
 test "--rotation prints a table for each section" with scenarios {
   with_tool(() => {
     write_file("c", collection([
