@@ -95,6 +95,49 @@ test "a garden needs no properties" {
   expect read_layer(source, :gardens).outlines[0].role == :garden(Span {})
 }
 
+type YearName = year | first_year | last_year
+data YearProperty { name: YearName, capitals: u16?, is_null: Bool }
+
+// Each bit of `capitals` puts one letter in capitals.
+fn YearProperty.written(self) -> Text {
+  var written = ""
+  for at, letter in @name.name.char_list() {
+    is_capital = @capitals is some(bits) and (bits >> at) % 2 == 1
+    written.add(if is_capital { "{letter}".upper_ascii() } else { "{letter}" })
+  }
+
+  written
+}
+
+test "a garden's year, however it's spelled, is used, refused or warned of" (
+  drawn: List<YearProperty>,
+) {
+  properties = Map.of(drawn, property => (property.written(), property)).values()
+  members = properties.map(property => {
+    "\"{property.written()}\":" + if property.is_null { "null" } else { "2020" }
+  })
+
+  source = feature(`{` + members.join(",") + `}`, "[{triangle}]")
+  given = properties.filter(property => not property.is_null)
+
+  unread =
+    given.filter(property => property.name != :year and property.written() != property.name.name)
+  if unread.first() is some(first) {
+    expect refusal(source, :gardens)
+      == "properties.{first.written()} has capitals: write it in small letters"
+  } else {
+    names = given.map(property => property.name)
+    first: Year? = if names.has(:first_year) { 2020 } else { none }
+    last: Year? = if names.has(:last_year) { 2020 } else { none }
+    file = read_layer(source, :gardens)
+    expect file.outlines[0].role == :garden(Span { first, last })
+    expect file.has_ignored_year == (names.has(:year) and first is none)
+  }
+
+  // Other layers have no use for these years.
+  expect not read_layer(source, :territory).has_ignored_year
+}
+
 test "a name that shows nothing is blank" {
   expect refusal(feature(`{"name":"\u200b \ufeff"}`, "[{triangle}]"), :named_areas)
     == "properties.name can't be blank"
