@@ -25,7 +25,8 @@
 - With `--by-area`, the ledger's refusals come first, then the one for no named area, and then the one for a year with no report. A named area counts even if it misses the territory. The warnings are about every year, and not just the page's.
 - If `--by-area` is given twice, the last year is the one that's printed.
 - Only a missing or null year leaves a garden's end open. So a garden from 1000 to 9999 is new in 1000, is left fallow in 9999, and isn't "always a garden".
-- A null `first_year` or `last_year` counts as missing for the warning about a garden's `year`. Like the other warnings, it comes each time that the file is given, and not at all if the run is refused.
+- A null `year` or `first_year` counts as missing for the warning about a garden's `year`. Like the other warnings, it comes each time that the file is given, and not at all if the run is refused.
+- A garden's `FIRST_YEAR` or `LAST_YEAR` is refused even beside the same name in small letters. Only A to Z count as capitals.
 - A year has four digits, and may be written as a number or as text.
 - A coordinate is within 100,000,000 meters of zero. One with a fraction is refused, and never rounded. An altitude is ignored.
 - A grid's name that's empty names no grid, and nor does a `crs` on a feature inside a collection. A file with no features still names its grid. Leading zeros don't change an EPSG number.

@@ -53,7 +53,7 @@ A YEAR that isn't from 1000 to 9999 is a wrong option. A run with no named area 
 
 ## Gardens' years
 
-A garden may have a `first_year` and a `last_year`, and holds from the first through the last. One that's missing or null leaves that end open, so a garden with neither holds for every year. Any other value that isn't a year is refused, and so is a last year before the first. **A garden's `year` is ignored,** and a file gets a warning if some garden in it has only that.
+A garden may have a `first_year` and a `last_year`, and holds from the first through the last. One that's missing or null leaves that end open, so a garden with neither holds for every year. Any other value that isn't a year is refused, and so is a last year before the first. Both names have to be in small letters: one with any capitals, such as a shapefile's `FIRST_YEAR`, is refused unless it's null. **A garden's `year` is ignored,** and a file gets a warning if some garden in it has a `year`, in capitals or not, but no `first_year`.
 
 In each year, ground is in the gardens' account just when some garden that covers it holds that year. It takes its history along, so ground that outsiders cleared in 2020 and the community planted in 2023 is a first clearing outside the gardens, and later "still cleared" inside them. A garden is no report of clearing or regrowth, and gives the ledger no row.
 
@@ -109,7 +109,7 @@ Coordinates are whole meters, and **all files have to be on the same map grid**,
 
 A file names its grid by the text at `crs.properties.name`, at its top level, and a run is refused if two files name different grids. Two names that both contain "EPSG", in any case, and end in digits are one grid if those last numbers are equal, as `EPSG:31982` and `urn:ogc:def:crs:EPSG::31982` are. Any other two have to be the same text. **A file that names no grid, or the wrong one, can't be checked.** One that names none goes with any grid.
 
-Warnings on standard error tell of gardens with only a `year`, of outlines that cover no ground in the territory, and of regrowth that's set aside because the ground was also cleared that year, or was never cleared ([NOTES.md](NOTES.md)). The exit code is 0 even with warnings, 1 for invalid input, 2 for a wrong option or an unreadable file, and 3 if the ledger couldn't be written. A pipe that's closed early gives 141, and a failed check (below) 101.
+Warnings on standard error tell of gardens with a `year` but no `first_year`, of outlines that cover no ground in the territory, and of regrowth that's set aside because the ground was also cleared that year, or was never cleared ([NOTES.md](NOTES.md)). The exit code is 0 even with warnings, 1 for invalid input, 2 for a wrong option or an unreadable file, and 3 if the ledger couldn't be written. A pipe that's closed early gives 141, and a failed check (below) 101.
 
 ## How far to trust it
 

@@ -61,7 +61,26 @@ fn read_end(node: Node) -> Year? {
   if node.has_value() { read_year(node) } else { none }
 }
 
+// Returns each way that these names are written, in capitals or not, among the properties that
+// aren't null.
+fn spellings_of(properties: Node, names: [Str]) -> List<Text> {
+  members = properties.as_object() else return []
+  members
+    .filter(
+      member => member.value.has_value()
+        and names.any(name => member.name.equals_no_case_ascii(name))
+    )
+    .map(member => "{member.name}")
+}
+
 fn read_span(properties: Node) -> Span {
+  // A shapefile's names are often in capitals, and ignoring one would leave that end open.
+  for name in spellings_of(properties, ["first_year", "last_year"]) {
+    if name != name.lower_ascii() {
+      fail properties.at(name).error("has capitals: write it in small letters")
+    }
+  }
+
   first = read_end(properties.at("first_year"))
   last = read_end(properties.at("last_year"))
   if not gardens.is_in_order(first, last) {
@@ -71,12 +90,10 @@ fn read_span(properties: Node) -> Span {
   Span { first, last }
 }
 
-// Whoever gave a garden only a `year` probably meant it to count.
-fn has_only_year(garden: Node) -> Bool {
+// Whoever gave a garden a `year` but no `first_year` probably meant it to begin then.
+fn has_year_but_no_start(garden: Node) -> Bool {
   properties = garden.at("properties")
-  properties.at("year").has_value()
-    and not properties.at("first_year").has_value()
-    and not properties.at("last_year").has_value()
+  not spellings_of(properties, ["year"]).is_empty() and not properties.at("first_year").has_value()
 }
 
 fn read_name(node: Node) -> Text {
@@ -122,7 +139,7 @@ pub data LayerFile {
   outlines: List<Outline>,  // One for each feature, in order.
   grid: Grid?,
   layout: Layout,
-  has_ignored_year: Bool,  // Whether some garden has a `year`, but no first or last.
+  has_ignored_year: Bool,  // Whether some garden has a `year`, but no `first_year`.
 }
 
 pub fn read_layer(source: [u8], layer: Layer) -> LayerFile {
@@ -141,6 +158,6 @@ pub fn read_layer(source: [u8], layer: Layer) -> LayerFile {
     outlines: features.map(feature => read_feature(feature, layer)),
     grid: read_grid(root),
     layout: Layout { is_collection, is_multipolygon },
-    has_ignored_year: layer is :gardens and features.any(has_only_year),
+    has_ignored_year: layer is :gardens and features.any(has_year_but_no_start),
   }
 }

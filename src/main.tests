@@ -646,7 +646,7 @@ test "that warning goes by each garden's own properties" with scenarios {
     quiet: List<Text> = [
       garden(0, 0, 100, 100, `"year":null`),
       garden(0, 0, 100, 100, `"year":2022,"first_year":2020`),
-      garden(0, 0, 100, 100, `"year":2022,"last_year":2020`),
+      garden(0, 0, 100, 100, `"last_year":2020`),
     ]
     write_file("g", collection(quiet))
     expect run_command("--territory t --gardens g").stderr == ""
