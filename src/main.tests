@@ -255,6 +255,84 @@ test "a lone Feature names a grid too, even if the territory names none" with sc
   })
 }
 
+test "grids are told apart even if their names end in the same number" with scenarios {
+  with_tool(() => {
+    pairs = [("EPSG:31982+5773", "EPSG:29192+5773"), ("EPSG:32718 WGS 84", "EPSG:32719 WGS 84")]
+    for (grid, other) in pairs {
+      write_file("2020", on_grid(collection([plot(0, 0, 500, 500)]), grid))
+      write_file("2021", on_grid(collection([plot(64, 0, 564, 500, 2021)]), other))
+      command = "--territory t --areas a --clearing 2020"
+      for output in outputs + ["--by-area 2020"] {
+        expect run_command("{command} --clearing 2021 {output}")
+          == mixed_grids("2020", grid, "2021", other)
+        expect run_command("{command} --clearing 2020 {output}").exit_code == 0
+      }
+    }
+  })
+}
+
+fn epsg_code(code: Str) -> Text { `{"type":"EPSG","properties":{"code":` + code + `}}` }
+
+test "a crs that's text, or an EPSG code, names a grid" with scenarios {
+  with_tool(() => {
+    write_file("2020", with_crs(collection([plot(0, 0, 500, 500)]), `"EPSG:31982"`))
+    write_file("2021", with_crs(collection([plot(64, 0, 564, 500, 2021)]), epsg_code("29192")))
+    expect run_command("--territory t --clearing 2020 --clearing 2021 --csv")
+      == mixed_grids("2020", "EPSG:31982", "2021", "EPSG:29192")
+  })
+}
+
+test "a retraced clearing is overlaid on files that name its grid in other forms" with scenarios {
+  with_tool(() => {
+    write_file("t", on_grid(territory, "urn:ogc:def:crs:EPSG:9.8.15:31982"))
+    write_file(
+      "c",
+      with_crs(
+        collection([
+          feature(
+            "[[[1295,500],[1243,677],[1092,783],[907,787],[755,678],[709,500],"
+              + "[765,329],[905,208],[1091,219],[1238,327],[1295,500]]]",
+            2020,
+          ),
+          feature(
+            "[[[1310,500],[1242,676],[1095,792],[907,785],[755,678],[707,500],"
+              + "[755,322],[905,208],[1093,214],[1247,321],[1310,500]]]",
+            2021,
+          ),
+          feature(
+            "[[[1303,500],[1236,671],[1094,790],[907,787],[761,674],[709,500],"
+              + "[751,319],[907,215],[1094,211],[1249,319],[1303,500]]]",
+            2022,
+          ),
+          feature(
+            "[[[1304,500],[1250,681],[1092,783],[905,791],[758,676],[691,500],"
+              + "[751,319],[910,222],[1090,222],[1238,327],[1304,500]]]",
+            2024,
+          ),
+        ]),
+        epsg_code("31982"),
+      ),
+    )
+    write_file("r", with_crs(collection([plot(900, 400, 1100, 600, 2023)]), `"EPSG:31982"`))
+    stdout = """
+      == Whole territory (200.0000 ha) ==
+
+      Outside gardens: 200.0000 ha
+      Year   First clearing  Repeat clearing  Regrowth  Still cleared  Still regrowing  Never cleared
+      2020          26.0278           0.0000    0.0000         0.0000           0.0000       173.9723
+      2021           0.9313           0.0000    0.0000        26.0278           0.0000       173.0409
+      2022           0.1242           0.0000    0.0000        26.9591           0.0000       172.9168
+      2023           0.0000           0.0000    4.0000        23.0832           0.0000       172.9168
+      2024           0.4004           4.0000    0.0000        23.0832           0.0000       172.5164
+      Total         27.4836           4.0000    4.0000
+
+      Community gardens: none
+
+      """
+    expect run_command("--territory t --clearing c --regrowth r") == CommandResult { stdout }
+  })
+}
+
 test "files that name one grid in several ways are overlaid" with scenarios {
   with_tool(() => {
     write_file("t", on_grid(territory, "urn:ogc:def:crs:EPSG::31982"))
