@@ -49,6 +49,79 @@ test "a file is read with the extra members that a GIS exports" {
   expect read_layer(source, :clearing).outlines == [outline(:clearing(2021), corners)]
 }
 
+fn grid_of(crs: Str) -> Grid? {
+  source = `{"type":"FeatureCollection","features":[],"crs":` + crs + `}`
+  read_layer(source, :territory).grid
+}
+
+// Each is a crs, with # in place of its code. Those in one row name one grid.
+const crs_forms: List<List<Text>> = [
+  [
+    `{"type":"name","properties":{"name":"urn:ogc:def:crs:EPSG:9.8.15:#"}}`,
+    `"EPSG:#"`,
+    `"WGS 84 / UTM 22S, v123 epsg 00#"`,
+    `{"type":"EPSG","properties":{"code":#}}`,
+    `{"type":"epsg","properties":{"code":#.0}}`,
+    `{"type":"EPSG","properties":{"code":"#"}}`,
+    `{"type":"EPSG","properties":{"code":4326,"name":"EPSG:#"}}`,
+    `{"type":"EPSG","properties":{"code":#,"name":""}}`,
+    `{"type":"EPSG","properties":{"code":#,"name":null}}`,
+  ],
+  [
+    `{"type":"name","properties":{"name":"EPSG:#+5773"}}`,
+    `"EPSG:#+5773"`,
+    `{"type":"EPSG","properties":{"code":"#+5773"}}`,
+  ],
+  [`"epsg:#+5773"`],
+  [`"urn:ogc:def:crs,crs:EPSG::#,crs:EPSG::5773"`],
+  [`"EPSG:# WGS 84"`],
+  [`"SIRGAS 2000 EPSG:#"`],
+  [`{"type":"EPSG","properties":{"code":#.5}}`, `"EPSG:#.5"`],
+]
+
+test "two files are on one grid just when they have one code, in forms that mean the same" {
+  var named = List<(Int, Str, Grid)>()
+  for row, forms in crs_forms {
+    for form in forms {
+      for code in ["31982", "29192", "5773"] {
+        grid = grid_of(form.replace("#", code))
+        expect grid is not none
+        if grid is some(found) { named.push((row, code, found)) }
+      }
+    }
+  }
+
+  for (row, code, grid) in named {
+    for (other_row, other_code, other) in named {
+      expect grid.is_same_as(other) == (row == other_row and code == other_code)
+    }
+  }
+}
+
+type Code = Int where 1000 <= it <= 99_999
+type NamePart = number(u16) | plus | colon | space | epsg
+
+fn NamePart.text(self) -> Text {
+  match self {
+    :number(number) => "{number}"
+    :plus => "+"
+    :colon => ":"
+    :space => " "
+    :epsg => "EPSG"
+  }
+}
+
+test "names with different codes are never one grid, whatever is around the code" (
+  before: List<NamePart>,
+  after: List<NamePart>,
+  code: Code,
+  other: Code,
+) {
+  (start, end) = (before.map(part => part.text()).join(""), after.map(part => part.text()).join(""))
+  expect Grid("{start}EPSG:{code}{end}").is_same_as(Grid("{start}EPSG:{other}{end}"))
+    == (code == other)
+}
+
 test "degrees and other bad coordinates are refused, and never rounded" {
   x = each("-52.3", "100000001", "-100000001", "1e400", "null", `"4"`)
   expect refusal(feature("null", "[[[0,0],[{x},0],[0,4],[0,0]]]"))
