@@ -30,6 +30,7 @@
 - A year has four digits, and may be written as a number or as text.
 - A coordinate is within 100,000,000 meters of zero. One with a fraction is refused, and never rounded. An altitude is ignored.
 - A grid's name that's empty names no grid, and nor does a `crs` on a feature inside a collection. A file with no features still names its grid. Leading zeros don't change an EPSG number.
+- A `crs` with a code needs the type "EPSG", in any case. An empty name doesn't win over the code, and an empty code names no grid. The number 31982.0 is the code 31982, and one that isn't whole is taken as it's written.
 - A ring has to end at its first position. It may run either way, and one that crosses itself covers all the ground that it winds around (the nonzero rule).
 - A hole only takes ground from its own polygon. One that's given twice is refused, since neither copy takes any ground that the other doesn't. Only the first hole that's at fault is named.
 - The territory is all the ground in any of its features, and is refused if there's none.

@@ -107,7 +107,12 @@ A hole is refused if it encloses some ground but takes none away, as a separate 
 
 Coordinates are whole meters, and **all files have to be on the same map grid**, such as one UTM zone. Nothing is reprojected, and areas are measured on that grid, so avoid Web Mercator. From a GIS, export each layer in that grid with a coordinate precision of 0.
 
-A file names its grid by the text at `crs.properties.name`, at its top level, and a run is refused if two files name different grids. Two names that both contain "EPSG", in any case, and end in digits are one grid if those last numbers are equal, as `EPSG:31982` and `urn:ogc:def:crs:EPSG::31982` are. Any other two have to be the same text. **A file that names no grid, or the wrong one, can't be checked.** One that names none goes with any grid.
+A run is refused if two files name different grids. A file names its grid by the `crs` at its top level, in the first of these forms that fits:
+- text, such as `"EPSG:31982"`
+- the text at `crs.properties.name`
+- `{"type": "EPSG", "properties": {"code": 31982}}`, which means `EPSG:31982`. The code may be text.
+
+Two names that both contain "EPSG", in any case, and end in digits are one grid if those last numbers are equal, as `EPSG:31982` and `urn:ogc:def:crs:EPSG::31982` are. But a name with four digits in a row before its last number, such as `EPSG:31982+5773`, only matches the same text, and so does any other name. **A file that names no grid, or the wrong one, can't be checked.** One that names none goes with any grid.
 
 Warnings on standard error tell of gardens with a `year` but no `first_year`, of outlines that cover no ground in the territory, and of regrowth that's set aside because the ground was also cleared that year, or was never cleared ([NOTES.md](NOTES.md)). The exit code is 0 even with warnings, 1 for invalid input, 2 for a wrong option or an unreadable file, and 3 if the ledger couldn't be written. A pipe that's closed early gives 141, and a failed check (below) 101.
 

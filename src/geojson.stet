@@ -120,9 +120,25 @@ fn read_feature(feature: Node, layer: Layer) -> Outline {
   Outline { role, polygons: read_polygons(feature.at("geometry")) }
 }
 
-fn read_grid(root: Node) -> Grid? {
-  name = try root.at("crs").at("properties").at("name").as_text()
-  if name.is_empty() { none } else { Grid(name) }
+// A number that isn't whole is kept as it's written, so that its file is still checked.
+fn read_code(node: Node) -> Text {
+  match node.value() {
+    :text(code) => code
+    :number(written) => {
+      whole = node.decimal(Int.min_value(), Int.max_value(), places: 0) catch _ { return written }
+      "{whole}"
+    }
+    else => ""
+  }
+}
+
+fn read_grid(crs: Node) -> Grid? {
+  name = crs.as_text() else crs.at("properties").at("name").as_text() else ""
+  if not name.is_empty() { return Grid(name) }
+
+  is_epsg = crs.at("type").as_text() is some(kind) and kind.equals_no_case_ascii("EPSG")
+  code = read_code(crs.at("properties").at("code"))
+  if is_epsg and not code.is_empty() { Grid("EPSG:{code}") } else { none }
 }
 
 // How a file nests its polygons, which is all that it takes to point to a ring later on.
@@ -156,7 +172,7 @@ pub fn read_layer(source: [u8], layer: Layer) -> LayerFile {
     features.map(feature => feature.at("geometry").at("type").as_text() is some("MultiPolygon"))
   LayerFile {
     outlines: features.map(feature => read_feature(feature, layer)),
-    grid: read_grid(root),
+    grid: read_grid(root.at("crs")),
     layout: Layout { is_collection, is_multipolygon },
     has_ignored_year: layer is :gardens and features.any(has_year_but_no_start),
   }

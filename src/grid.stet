@@ -6,10 +6,25 @@ pub type Grid { pub readonly name: Text, key: Key }
 
 const digits = ascii_set("0123456789")
 
+// An EPSG code has at least four digits, so a shorter number is only a version or a zone.
+fn may_have_code(text: Str) -> Bool {
+  var run = 0
+  for byte in text.bytes {
+    run = if byte.is_digit() { run + 1 } else { 0 }
+    if run == 4 { return true }
+  }
+
+  false
+}
+
 // An EPSG number is kept as text, without its leading zeros, so that none is too long to compare.
 fn key_of(name: Str) -> Key {
-  number = name[name.trim_end_chars(digits).size..]
+  start = name.trim_end_chars(digits)
+  number = name[start.size..]
   if number.is_empty() or not name.lower_ascii().contains("epsg") { return :whole_name(name) }
+
+  // The last number needn't be the grid's. In EPSG:31982+5773, it's the code for heights.
+  if may_have_code(start) { return :whole_name(name) }
   :epsg_number(number.trim_start_chars("0"))
 }
 

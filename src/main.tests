@@ -354,7 +354,8 @@ test "files that name one grid in several ways are overlaid" with scenarios {
 // Each row has the names of one grid.
 const grid_names: List<List<Text>> = [
   ["EPSG:31982", "urn:ogc:def:crs:EPSG::31982", "http://opengis.net/def/crs/epsg/0/031982"],
-  ["EPSG:1982", "Epsg1982", "EPSG:31982+1982"],
+  ["EPSG:1982", "Epsg1982", "EPSG:198+1982"],
+  ["EPSG:31982+1982"],
   ["EPSG:319820"],
   ["EPSG:0", "EPSG:00"],
   ["EPSG:99999999999999999999", "epsg 099999999999999999999"],
@@ -392,14 +393,16 @@ test "two names are one grid just when they're in one row" with scenarios {
   })
 }
 
-test "a file with no text at its top level's crs.properties.name goes with any grid"
-    with scenarios {
+test "a file with no name or EPSG code in its top level's crs goes with any grid" with scenarios {
   with_tool(() => {
     report = plot(0, 0, 500, 500)
     var files: List<Text> = [collection([on_grid(report, "EPSG:29192")]), on_grid(report, "")]
-    for crs in ["null", `"EPSG:29192"`, `{"properties":[]}`, `{"properties":{"name":29192}}`] {
+    for crs in ["null", `""`, "29192", `{"properties":[]}`, `{"properties":{"name":29192}}`] {
       files.push(with_crs(report, crs))
     }
+
+    for code in ["null", `""`, "[29192]"] { files.push(with_crs(report, epsg_code(code))) }
+    files.push(with_crs(report, epsg_code("29192").replace("EPSG", "link")))
 
     write_file("t", on_grid(territory, "EPSG:31982"))
     for file in files {
