@@ -504,6 +504,51 @@ test "a territory whose only ground was taken for a hole is told so" with scenar
   })
 }
 
+fn swallowed(file: Str, path: Str) -> CommandResult {
+  failure(
+    1,
+    "{file}: \"{path}\": is a polygon whose holes take all of its ground away. "
+      + "The outer ring comes first, and only once",
+  )
+}
+
+test "a piece whose hole comes first, or whose ring comes twice, is refused" with scenarios {
+  with_tool(() => {
+    (outer, hole) = (rectangle(0, 0, 800, 800), rectangle(100, 100, 200, 200))
+
+    // In the last of these, the second hole also takes nothing away, but the order is the fault.
+    for rings in [
+      "{hole},{outer}",
+      "{outer},{outer}",
+      "{hole},{outer},{rectangle(300, 300, 400, 400)}",
+    ] {
+      pieces = feature("[[{rectangle(900, 900, 1000, 1000)}],[{rings}]]", shape: "MultiPolygon")
+      write_file("c", collection([plot(1500, 0, 1600, 100, 2019), pieces]))
+      for output in outputs + ["--by-area 2020"] {
+        expect run_command("--territory t --clearing c {output}")
+          == swallowed("c", "features[1].geometry.coordinates[1]")
+      }
+    }
+  })
+}
+
+test "holes may take a polygon away between them, in any file and outside the territory"
+    with scenarios {
+  with_tool(() => {
+    halves = "{rectangle(5000, 0, 5100, 100)},{rectangle(5100, 0, 5200, 100)}"
+    polygon = feature("[{rectangle(5000, 0, 5200, 100)},{halves}]")
+    write_file("f", collection([polygon]))
+    write_file("lone", polygon)
+    for layer in layers {
+      expect run_command("{every_layer} {layer} f")
+        == swallowed("f", "features[0].geometry.coordinates")
+      expect run_command("{layer} lone {every_layer}") == swallowed("lone", "geometry.coordinates")
+    }
+
+    expect run_command("--territory lone") == swallowed("lone", "geometry.coordinates")
+  })
+}
+
 test "a hole that's partly outside, or encloses no ground, is accepted" with scenarios {
   with_tool(() => {
     pieces = "[[{rectangle(0, 0, 100, 100)}],[{rectangle(200, 0, 1000, 800)}]]"
