@@ -18,6 +18,11 @@ CALENDAR = range(2017, 2029)  # It runs a year past any garden's first or last, 
 ACCOUNTS = {"outside_gardens": "Outside gardens", "gardens": "Community gardens"}
 ALSO_CLEARED = "is also reported as cleared that year"
 NO_CLEARING = "has no earlier clearing on record"
+IDLE_HOLE = "is a hole that takes no ground from its polygon. Separate pieces need a MultiPolygon"
+SWALLOWED = (
+    "is a polygon whose holes take all of its ground away. "
+    "The outer ring comes first, and only once"
+)
 seen = set()  # The kinds of ground that the random maps have had, so that none goes untried.
 
 
@@ -67,16 +72,19 @@ def covering(outlines, x, y):
     ]
 
 
-def idle_holes(rings):
-    """Returns the indexes of a polygon's holes that enclose some ground but take none away."""
+def idle_rings(rings):
+    """Returns the indexes of a polygon's rings that enclose some ground, but to no effect.
+
+    That's a first ring whose holes leave it no ground, or a hole that takes none away.
+    """
     around = [
         {at for at, ring in enumerate(rings) if goes_around(ring, x, y)}
         for x, y, _ in pieces(rings)
     ]
     return [
-        hole
-        for hole in range(1, len(rings))
-        if any(hole in here for here in around) and {0, hole} not in around
+        ring
+        for ring in range(len(rings))
+        if any(ring in here for here in around) and {0, ring} not in around
     ]
 
 
@@ -86,11 +94,10 @@ def model_refusals(layers):
             is_multi = isinstance(rings, MultiPolygon)
             for part, polygon in enumerate(rings if is_multi else [rings]):
                 path = f"features[{at}].geometry.coordinates" + (f"[{part}]" if is_multi else "")
-                for hole in idle_holes(polygon):
-                    yield (
-                        f'forest-ledger: {layer}.geojson: "{path}[{hole}]": is a hole that takes '
-                        "no ground from its polygon. Separate pieces need a MultiPolygon\n"
-                    )
+                for ring in idle_rings(polygon):
+                    place, fault = (f"{path}[{ring}]", IDLE_HOLE) if ring else (path, SWALLOWED)
+                    seen.add(fault)
+                    yield f'forest-ledger: {layer}.geojson: "{place}": {fault}\n'
 
 
 def history(years, clearing, regrowth):
@@ -372,7 +379,7 @@ def check_by_area(layers, ground, warnings):
 
 
 def check_refusal(layers, *options):
-    """Checks that a map is refused just when it has an idle hole, and for the first one."""
+    """Checks that a map is refused just when it has an idle ring, and for the first one."""
     refusal = next(model_refusals(layers), None)
     output = run(layers, *options, exit_code=1 if refusal else 0)
     if refusal:
@@ -412,10 +419,10 @@ maps = [*enumerate([2, 3, 5, 1000, 100_000_000] * 4), (20, 2), (32, 5)]
 for (seed, reach), has_years in product(maps, [False, True]):
     layers = random_layers(random.Random(seed), reach, has_years)
     check_refusal(layers)
-    # Each polygon has at most one hole, and covers the same ground without an idle one.
+    # Each polygon has at most one hole, so it has no idle ring once that's gone.
     for outlines in layers.values():
         for _, rings in outlines:
-            if idle_holes(rings):
+            if idle_rings(rings):
                 rings.pop()
     printed = Counter()
     output = run(layers, "--csv", "--exact")
@@ -443,5 +450,5 @@ assert seen == {
     "gardens", "outside_gardens", "..Y", "Y..Y", "Y", "Y..", "several spans",
     "", "A", "B", "A; B",
     "unused", ALSO_CLEARED, NO_CLEARING,
-    "refused", "accepted", "no report", "replanted",
+    "refused", "accepted", "no report", "replanted", IDLE_HOLE, SWALLOWED,
 }, seen
