@@ -17,6 +17,7 @@
 11. Rotation balances exactly. "In use" is the sum of the four figures before it, and "In use" less "Left fallow" is the next row's "Carried over".
 12. In `--by-area`, a named area's figures are exactly those that the ledger gives it for that year and account.
 13. In the rotation, ground that was a garden in an earlier year is never "From never cleared".
+14. A polygon whose first ring encloses ground is never accepted with none of it left.
 
 ## Other rules
 - Clearing wins over regrowth in the same year. The regrowth is set aside with a warning.
@@ -32,7 +33,7 @@
 - A grid's name that's empty names no grid, and nor does a `crs` on a feature inside a collection. A file with no features still names its grid. Leading zeros don't change an EPSG number.
 - A `crs` with a code needs the type "EPSG", in any case. An empty name doesn't win over the code, and an empty code names no grid. The number 31982.0 is the code 31982, and one that isn't whole is taken as it's written.
 - A ring has to end at its first position. It may run either way, and one that crosses itself covers all the ground that it winds around (the nonzero rule).
-- A hole only takes ground from its own polygon. One that's given twice is refused, since neither copy takes any ground that the other doesn't. Only the first hole that's at fault is named.
+- A hole only takes ground from its own polygon. One that's given twice is refused, since neither copy takes any ground that the other doesn't. Only the first ring that's at fault is named, so a polygon that its holes leave with no ground is refused for that, even if one of them also takes nothing away.
 - The territory is all the ground in any of its features, and is refused if there's none.
 - Features with one name are one named area, even if they differ in case, in how an accent was typed, in invisible characters, in spaces at the ends, or in the kind or number of spaces between words. The apostrophes ' (U+0027), ‘ (U+2018), ’ (U+2019) and ʼ (U+02BC) count as one character, but a name without one is a different name. The first spelling is printed, and areas come in the order that they were given.
 - A name has to be text with something visible in it, and can't have control characters.

@@ -105,6 +105,8 @@ Each file is a GeoJSON FeatureCollection, or one Feature, of Polygons and MultiP
 
 A hole is refused if it encloses some ground but takes none away, as a separate piece would. That is, none of its ground is both inside its polygon's first ring and outside that polygon's other holes. **A hole that's only partly outside, or that encloses no ground, is accepted,** since rounding to whole meters makes those. So a piece that overlaps its polygon, however little, is still taken for a hole.
 
+A polygon is refused if its first ring encloses some ground but its holes take all of it away, as when a hole is listed first, or the outer ring twice. Both checks go for every file, in or out of the territory.
+
 Coordinates are whole meters, and **all files have to be on the same map grid**, such as one UTM zone. Nothing is reprojected, and areas are measured on that grid, so avoid Web Mercator. From a GIS, export each layer in that grid with a coordinate precision of 0.
 
 A run is refused if two files name different grids. A file names its grid by the `crs` at its top level, in the first of these forms that fits:
@@ -139,11 +141,11 @@ These limits apply to all that's proved below:
 - It's left out just when no polygon of the territory covers it. A hole only takes ground from its own polygon.
 - It has the clearing years, regrowth years and names of all the outlines that cover it, and of no others.
 - It's a garden in just the years when some garden that covers it holds. Its spans of years are in order, with at least one year between any two.
-- For the check of the holes, it marks just the rings around it as enclosing ground. It marks a hole as taking ground away just when it lies in that hole and in the polygon's first ring, but in none of the polygon's other holes.
+- For the check of the rings, it marks just the rings around it as enclosing ground. It marks a first ring as keeping ground just when it lies in that ring and in none of the polygon's holes. It marks a hole as taking ground away just when it lies in that hole and in the polygon's first ring, but in none of the polygon's other holes.
 - Adding it to a patch adds exactly its width times its mean height, and changes no other patch.
 
 **Proved,** for the input, given those marks and the grid that's recorded for each file:
-- The check of the holes fails just when some hole encloses ground but takes none away, and it picks out such a hole.
+- The check of the rings fails just when some first ring encloses ground but keeps none, or some hole encloses ground but takes none away. It picks out such a ring.
 - No two files that are accepted have different grids, and a file's grid is refused just when an earlier file has another. Reading a grid's name, and telling whether two names are one grid, are only tested.
 
 **Proved,** for the ledger, given the outlines and the patches:
@@ -179,10 +181,10 @@ These limits apply to all that's proved below:
 
 **Only tested:**
 - The sweep, and the sum that checks it.
-- The loop that hands each trapezoid to its patch and to the check of the holes, and the command that joins the proved parts.
+- The loop that hands each trapezoid to its patch and to the check of the rings, and the command that joins the proved parts.
 - Reading the files and their years, matching the spellings of a name, and listing the outlines that miss the territory.
 - That fractions are in their lowest terms, and all the printing: the tables, each kind of CSV, the warnings and the refusals.
 
-The tests compare exact results with two independent models, and one of those also works out the tables, the rotation, each year by area, the warnings, which holes are refused, and each trapezoid's account, names and history. They run a polygon with 40,000 holes, and a territory of 6,500 outlines and 350,000 corners, which takes about 5 seconds and 400 MB. Eight times as many outlines take about 2 minutes and 3 GB. Gardens' years cost more where gardens overlap: with 5,000 crowded ones over 70 years, the smaller territory takes about 25 seconds and 1 GB, and its rotation 35 seconds. Time grows much faster with thousands of named areas, or with tens of thousands of outlines along one north-south line.
+The tests compare exact results with two independent models, and one of those also works out the tables, the rotation, each year by area, the warnings, which polygons and holes are refused, and each trapezoid's account, names and history. They run a polygon with 40,000 holes, and a territory of 6,500 outlines and 350,000 corners, which takes about 5 seconds and 400 MB. Eight times as many outlines take about 2 minutes and 3 GB. Gardens' years cost more where gardens overlap: with 5,000 crowded ones over 70 years, the smaller territory takes about 25 seconds and 1 GB, and its rotation 35 seconds. Time grows much faster with thousands of named areas, or with tens of thousands of outlines along one north-south line.
 
 Clearings that are traced afresh each year, with corners that wander by up to 10 m, make millions of trapezoids. 325 of them over 20 years take about 16 seconds and 400 MB, and 175 over 37 years about 30 seconds and 450 MB ([test/retraced.py](test/retraced.py), which the tests run at the first size). Retraced outlines still cost more where each year's tracing matters, as it does for gardens of one year each, and for regrowth with no earlier clearing. 325 of either over 20 years take about 2 minutes and 4 to 5 GB.

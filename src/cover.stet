@@ -187,56 +187,59 @@ fn RingTable.takes_away_at(self, at: Size, windings: Windings) -> Bool {
   at > 0 and windings.list[at - 1].ring == outer and not is_in_later_hole
 }
 
-// The indexes of a hole's outline, of its polygon there, and of its ring among that polygon's.
-pub data Hole { outline: Size, part: Size, ring: Size }
+// The indexes of a ring's outline, of its polygon there, and of the ring among that polygon's. The
+// outer ring is 0.
+pub data RingPlace { outline: Size, part: Size, ring: Size }
 
-// What a ring does to the ground that has been seen so far.
-data RingEffect { encloses: Bool = false, takes_away: Bool = false }
+// What a ring does to the ground that has been seen so far. An outer ring counts if its polygon
+// covers some, and a hole if it takes some away.
+data RingEffect { encloses: Bool = false, counts: Bool = false }
 
-// Finds the idle holes, which enclose some ground but take none away. It's shown each trapezoid of
-// the overlay's own sweep, since another sweep could take as long again.
-pub type HoleSurvey { table: read RingTable, effects: List<RingEffect> }
+// Finds the idle rings, which enclose some ground but never count. It's shown each trapezoid of the
+// overlay's own sweep, since another sweep could take as long again.
+pub type RingSurvey { table: read RingTable, effects: List<RingEffect> }
   claim @effects.size == @table.owners.size
 
-pub fn HoleSurvey.new(table: RingTable) -> HoleSurvey {
-  claim every effect in result.effects { not effect.encloses and not effect.takes_away }
+pub fn RingSurvey.new(table: RingTable) -> RingSurvey {
+  claim every effect in result.effects { not effect.encloses and not effect.counts }
 
-  HoleSurvey { table, effects: List.filled(table.rings.size, RingEffect {}) }
+  RingSurvey { table, effects: List.filled(table.rings.size, RingEffect {}) }
 }
 
-pub fn HoleSurvey.add(edit self, windings: Windings) {
+pub fn RingSurvey.add(edit self, windings: Windings) {
   claim every ring, effect in @effects {
     effect.encloses == ((old @effects)[ring].encloses or windings.has(ring))
-      and effect.takes_away
-        == ((old @effects)[ring].takes_away or @table.takes_away(ring, windings))
+      and effect.counts
+        == ((old @effects)[ring].counts
+          or @table.is_covering(ring, windings)
+          or @table.takes_away(ring, windings))
   }
 
   for at, winding in windings.list {
-    @effects[winding.ring].encloses = true
-    if @table.takes_away_at(at, windings) { @effects[winding.ring].takes_away = true }
+    edit effect = @effects[winding.ring]
+    effect.encloses = true
+    effect.counts =
+      effect.counts or @table.is_covering_at(at, windings) or @table.takes_away_at(at, windings)
   }
 }
 
-spec fn HoleSurvey.is_idle(self, ring: Int) -> Bool {
-  0 <= ring < @effects.size
-    and ring != @table.owners[ring].outer
-    and @effects[ring].encloses
-    and not @effects[ring].takes_away
+spec fn RingSurvey.is_idle(self, ring: Int) -> Bool {
+  0 <= ring < @effects.size and @effects[ring].encloses and not @effects[ring].counts
 }
 
-pub fn HoleSurvey.first_idle(self) -> Hole? {
+pub fn RingSurvey.first_idle(self) -> RingPlace? {
   claim (result is none) == every ring in 0..@effects.size { not @is_idle(ring) }
-  claim if result is some(hole) {
-    hole.outline < @table.outlines.size
-      and hole.part < @table.outlines[hole.outline].polygons.size
-      and 1 <= hole.ring <= @table.outlines[hole.outline].polygons[hole.part].holes.size
-      and @is_idle(outer_ring(@table.outlines, hole.outline, hole.part) + hole.ring)
+  claim if result is some(idle) {
+    idle.outline < @table.outlines.size
+      and idle.part < @table.outlines[idle.outline].polygons.size
+      and idle.ring <= @table.outlines[idle.outline].polygons[idle.part].holes.size
+      and @is_idle(outer_ring(@table.outlines, idle.outline, idle.part) + idle.ring)
   }
 
   for ring, effect in @effects {
     owner = @table.owners[ring]
-    if ring != owner.outer and effect.encloses and not effect.takes_away {
-      return Hole { outline: owner.outline, part: owner.part, ring: ring - owner.outer }
+    if effect.encloses and not effect.counts {
+      return RingPlace { outline: owner.outline, part: owner.part, ring: ring - owner.outer }
     }
   }
 

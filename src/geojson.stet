@@ -141,14 +141,14 @@ fn read_grid(crs: Node) -> Grid? {
   if is_epsg and not code.is_empty() { Grid("EPSG:{code}") } else { none }
 }
 
-// How a file nests its polygons, which is all that it takes to point to a ring later on.
+// How a file nests its polygons, which is all that it takes to point to one later on.
 pub type Layout { is_collection: Bool, is_multipolygon: List<Bool> }
 
 // Writes the path as a json.Error does.
-pub fn Layout.ring_path(self, feature: Size, part: Size, ring: Size) -> Text {
+pub fn Layout.polygon_path(self, feature: Size, part: Size) -> Text {
   to_feature = if @is_collection { "features[{feature}]." } else { "" }
   to_part = if @is_multipolygon[feature] { "[{part}]" } else { "" }
-  "{to_feature}geometry.coordinates{to_part}[{ring}]"
+  "{to_feature}geometry.coordinates{to_part}"
 }
 
 pub data LayerFile {

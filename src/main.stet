@@ -16,7 +16,7 @@ import ./sweep
 // The sweep isn't proved, so nothing may run it without the audit.
 claim never uses sweep.slice except [audit.checked_slice]
 
-// No output begins until the holes have been checked.
+// No output begins until the rings have been checked.
 claim before io.with_stdout(_) { Input.checked_overlay returned _ }
 
 // Prints first-time clearing, repeat clearing and regrowth, by year and by named area.
@@ -102,17 +102,25 @@ fn Input.read_layer(edit self, files: [cli.File], layer: Layer) {
   }
 }
 
-// A separate piece that's saved as a hole would be left out of every figure.
+// A separate piece that's saved as a hole would be left out of every figure, and so would one whose
+// hole is saved as its outer ring.
 fn Input.checked_overlay(self) -> Overlay {
-  claim if succeeds { result.idle_hole is none }
+  claim if succeeds { result.idle_ring is none }
 
   found = Overlay(@outlines)
-  hole = found.idle_hole else return found
-  source = @sources.first_where(source => hole.outline < source.end)
+  idle = found.idle_ring else return found
+  source = @sources.first_where(source => idle.outline < source.end)
     else panic("every outline is from a file")
-  path = source.layout.ring_path(hole.outline - source.start, hole.part, hole.ring)
+  path = source.layout.polygon_path(idle.outline - source.start, idle.part)
+  if idle.ring == 0 {
+    fail Failure.invalid_input(
+      "{source.name}: \"{path}\": is a polygon whose holes take all of its ground away. "
+        + "The outer ring comes first, and only once"
+    )
+  }
+
   fail Failure.invalid_input(
-    "{source.name}: \"{path}\": is a hole that takes no ground from its polygon. "
+    "{source.name}: \"{path}[{idle.ring}]\": is a hole that takes no ground from its polygon. "
       + "Separate pieces need a MultiPolygon"
   )
 }

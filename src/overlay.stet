@@ -2,7 +2,7 @@
 import unicode
 import ./area { Area }
 import ./audit
-import ./cover { Hole, HoleSurvey, RingTable }
+import ./cover { RingPlace, RingSurvey, RingTable }
 import ./gardens { GardenYears, Span }
 import ./geometry { Ring, Trapezoid }
 import ./history { History, Year }
@@ -57,7 +57,7 @@ pub data Patch { ground: Ground, area: Area }
 pub data Overlay {
   patches: List<Patch>,
   unused_outlines: List<Size>,  // The indexes of those that cover nothing in the territory.
-  idle_hole: Hole?,             // The first that encloses some ground but takes none away.
+  idle_ring: RingPlace?,        // The first that encloses some ground, but to no effect.
 }
 
 // Whether the ground has what an outline in this role says of it. Gardens' spans are joined, so
@@ -238,9 +238,9 @@ pub fn Overlay.new(outlines: [Outline]) -> Overlay {
   var areas = Map<Ground, Area>()
   var is_used = List.filled(outlines.size, false)
   ring_table = RingTable(outlines)
-  var holes = HoleSurvey(ring_table)
+  var survey = RingSurvey(ring_table)
   audit.checked_slice(ring_table.rings, (trapezoid, windings) => {
-    holes.add(windings)  // Holes outside the territory count too.
+    survey.add(windings)  // Rings outside the territory count too.
     var coverage = coverage_of(ring_table, windings) else return
     for index in coverage.outlines { is_used[index] = true }
 
@@ -257,5 +257,5 @@ pub fn Overlay.new(outlines: [Outline]) -> Overlay {
     if not used { unused_outlines.push(index) }
   }
 
-  Overlay { patches, unused_outlines, idle_hole: holes.first_idle() }
+  Overlay { patches, unused_outlines, idle_ring: survey.first_idle() }
 }
