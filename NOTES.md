@@ -1,7 +1,7 @@
 # Notes
 
 ## Open questions for the owner
-- Where named areas overlap, should the "Total" of `--by-area` count their shared ground once? It does, so it can be less than the sum of the figures above it. The ticket says that it "adds up the ground in the rows above it", and has no case with an overlap. A plain sum would count a clearing twice, and come to more than the territory, against SPEC.md and rule 4.
+- Should the warning about a garden's `year` be reworded? It ends "so one with no first_year or last_year holds for every year", which doesn't explain a garden with a `year` and a `last_year`. The words are kept, since a garden with only a `year` has to get the same answer as before.
 
 ## Rules that must always hold
 1. Overlapping reports from one year never count the same ground twice.

@@ -1,5 +1,7 @@
 # Reviews
 
+The first review's bug has since been fixed, and so have cases 2, 4, 8, 9 and 10, though a file that names no grid at its top level still can't be checked. The owner has decided that the other cases stay as they are.
+
 ## 2027-01-08, at 2b0e976
 
 I found one bug, of time and memory. I found no panic, and no figure that breaks a stated rule.
