@@ -185,6 +185,6 @@ These limits apply to all that's proved below:
 - Reading the files and their years, matching the spellings of a name, and listing the outlines that miss the territory.
 - That fractions are in their lowest terms, and all the printing: the tables, each kind of CSV, the warnings and the refusals.
 
-The tests compare exact results with two independent models, and one of those also works out the tables, the rotation, each year by area, the warnings, which polygons and holes are refused, and each trapezoid's account, names and history. They run a polygon with 40,000 holes, and a territory of 6,500 outlines and 350,000 corners, which takes about 5 seconds and 400 MB. Eight times as many outlines take about 2 minutes and 3 GB. Gardens' years cost more where gardens overlap: with 5,000 crowded ones over 70 years, the smaller territory takes about 25 seconds and 1 GB, and its rotation 35 seconds. Time grows much faster with thousands of named areas, or with tens of thousands of outlines along one north-south line.
+The tests compare exact results with two independent models, and one of those also works out the tables, the rotation, each year by area, the warnings, which polygons and holes are refused, and each trapezoid's account, names and history. They run a polygon with 40,000 holes, and a territory of 6,500 outlines and 350,000 corners, which takes about 5 seconds and 300 MB. Eight times as many outlines take about a minute and 1.6 GB. Gardens' years cost more where gardens overlap: with 5,000 crowded ones over 70 years, the smaller territory takes about 17 seconds and 700 MB, and so does its rotation. Time grows much faster with thousands of named areas, or with tens of thousands of outlines along one north-south line.
 
-Clearings that are traced afresh each year, with corners that wander by up to 10 m, make millions of trapezoids. 325 of them over 20 years take about 16 seconds and 400 MB, and 175 over 37 years about 30 seconds and 450 MB ([test/retraced.py](test/retraced.py), which the tests run at the first size). Retraced outlines still cost more where each year's tracing matters, as it does for gardens of one year each, and for regrowth with no earlier clearing. 325 of either over 20 years take about 2 minutes and 4 to 5 GB.
+Clearings that are traced afresh each year, with corners that wander by up to 10 m, make millions of trapezoids. 325 of them over 20 years take about 17 seconds and 400 MB, and 175 over 37 years about 30 seconds and 450 MB ([test/retraced.py](test/retraced.py), which the tests run at the first size). Retraced outlines still cost more where each year's tracing matters, as it does for gardens of one year each, and for regrowth with no earlier clearing. 325 of either over 20 years take about 2 minutes and 4 to 5 GB.
