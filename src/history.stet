@@ -114,6 +114,8 @@ proof fn repeats_change_nothing(short: History, full: History, year: Year) {
 
   if year > 1000 {
     repeats_change_nothing(short, full, year - 1)
+
+    // Last year's category is the same in both, so both begin this year alike.
     condition_follows_category(short, year - 1, year)
     condition_follows_category(full, year - 1, year)
   }
