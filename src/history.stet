@@ -134,6 +134,12 @@ pub fn History.changes(self) -> List<(Year, Category)> {
 
   var years = (@cleared + @regrown).sorted()
   years.dedup()
+
+  // Saying that the years rise saves the prover a long search.
+  prove every later, year in years {
+    every earlier in 0..later { years[earlier] < year }
+  }
+
   prove every year: Year {
     if @category(year).is_change { years.has(year) }
   } by {
