@@ -1,16 +1,7 @@
+import ./features { collection, feature, with_crs }
 import ./shapes { outline, ring }
 
 const triangle = "[[0,0],[4,0],[0,4],[0,0]]"
-
-fn feature(properties: Str, coordinates: Str, shape: Str = "Polygon") -> Text {
-  `{"type":"Feature","properties":`
-    + properties
-    + `,"geometry":{"type":"`
-    + shape
-    + `","coordinates":`
-    + coordinates
-    + `}}`
-}
 
 fn refusal(source: Str, layer: Layer = :territory) -> Text {
   _ = read_layer(source, layer) catch e { return "{e.path} {e.reason}" }
@@ -29,8 +20,7 @@ test "a year may be a number or text, and a position may have an altitude" {
 
 test "a collection may hold polygons with holes and several parts" {
   parts = feature(`{"name":" Igarapé "}`, "[[{triangle},{triangle}],[{triangle}]]", "MultiPolygon")
-  outlines =
-    read_layer(`{"type":"FeatureCollection","features":[` + parts + `]}`, :named_areas).outlines
+  outlines = read_layer(collection([parts]), :named_areas).outlines
   expect outlines.map(found => found.role) == [:named_area("Igarapé")]
   expect outlines[0].polygons.map(polygon => polygon.holes.size) == [1, 0]
 }
@@ -49,10 +39,7 @@ test "a file is read with the extra members that a GIS exports" {
   expect read_layer(source, :clearing).outlines == [outline(:clearing(2021), corners)]
 }
 
-fn grid_of(crs: Str) -> Grid? {
-  source = `{"type":"FeatureCollection","features":[],"crs":` + crs + `}`
-  read_layer(source, :territory).grid
-}
+fn grid_of(crs: Str) -> Grid? { read_layer(with_crs(collection([]), crs), :territory).grid }
 
 // Each is a crs, with # in place of its code. Those in one row name one grid.
 const crs_forms: List<List<Text>> = [

@@ -1,5 +1,6 @@
 // These tests run the real main on a simulated machine.
 import server/scenarios { CommandResult, run_command, start_command, write_file }
+import ./features { collection, garden, plot, plot_of, rectangle, with_crs }
 
 const territory: Str = embed "../example/territory.geojson"
 const clearing: Str = embed "../example/clearing.geojson"
@@ -193,33 +194,6 @@ test "a reader that goes away ends the tool with 141" with scenarios {
   })
 }
 
-fn rectangle(west: Int, south: Int, east: Int, north: Int) -> Text {
-  "[[{west},{south}],[{east},{south}],[{east},{north}],[{west},{north}],[{west},{south}]]"
-}
-
-// It has both a year and a name, so it can be in any kind of file.
-fn feature(coordinates: Str, year: Int = 2020, name: Str = "A", shape: Str = "Polygon") -> Text {
-  `{"type":"Feature","properties":{"year":`
-    + "{year}"
-    + `,"name":"`
-    + name
-    + `"},"geometry":{"type":"`
-    + shape
-    + `","coordinates":`
-    + coordinates
-    + `}}`
-}
-
-fn plot(west: Int, south: Int, east: Int, north: Int, year: Int = 2020, name: Str = "A") -> Text {
-  feature("[{rectangle(west, south, east, north)}]", year, name)
-}
-
-fn collection(features: [Text]) -> Text {
-  `{"type":"FeatureCollection","features":[` + features.join(",") + `]}`
-}
-
-fn with_crs(file: Str, crs: Str) -> Text { `{"crs":` + crs + "," + file[1..] }
-
 fn on_grid(file: Str, grid: Str) -> Text {
   with_crs(file, `{"type":"name","properties":{"name":"` + grid + `"}}`)
 }
@@ -289,22 +263,22 @@ test "a retraced clearing is overlaid on files that name its grid in other forms
       "c",
       with_crs(
         collection([
-          feature(
+          plot_of(
             "[[[1295,500],[1243,677],[1092,783],[907,787],[755,678],[709,500],"
               + "[765,329],[905,208],[1091,219],[1238,327],[1295,500]]]",
             2020,
           ),
-          feature(
+          plot_of(
             "[[[1310,500],[1242,676],[1095,792],[907,785],[755,678],[707,500],"
               + "[755,322],[905,208],[1093,214],[1247,321],[1310,500]]]",
             2021,
           ),
-          feature(
+          plot_of(
             "[[[1303,500],[1236,671],[1094,790],[907,787],[761,674],[709,500],"
               + "[751,319],[907,215],[1094,211],[1249,319],[1303,500]]]",
             2022,
           ),
-          feature(
+          plot_of(
             "[[[1304,500],[1250,681],[1092,783],[905,791],[758,676],[691,500],"
               + "[751,319],[910,222],[1090,222],[1238,327],[1304,500]]]",
             2024,
@@ -461,7 +435,7 @@ fn idle_hole(file: Str, path: Str) -> CommandResult {
 test "a clearing in two pieces that's saved as one Polygon is refused" with scenarios {
   with_tool(() => {
     pieces = "[{rectangle(0, 0, 100, 100)},{rectangle(200, 0, 1000, 800)}]"
-    write_file("c", collection([feature(pieces)]))
+    write_file("c", collection([plot_of(pieces)]))
     for output in outputs {
       expect run_command("--territory t --clearing c {output}")
         == idle_hole("c", "features[0].geometry.coordinates[1]")
@@ -477,7 +451,7 @@ test "a piece inside a hole is refused, in any polygon of a MultiPolygon" with s
       rectangle(100, 100, 900, 900),
     ]
     parts = "[[{rectangle(1500, 0, 1600, 100)}],[{rings.join(",")}]]"
-    write_file("c", collection([plot(0, 0, 500, 500), feature(parts, 2021, shape: "MultiPolygon")]))
+    write_file("c", collection([plot(0, 0, 500, 500), plot_of(parts, 2021, shape: "MultiPolygon")]))
     expect run_command("--territory t --clearing c --csv")
       == idle_hole("c", "features[1].geometry.coordinates[1][1]")
   })
@@ -485,7 +459,7 @@ test "a piece inside a hole is refused, in any polygon of a MultiPolygon" with s
 
 test "a piece that only touches the first ring is refused, in any kind of file" with scenarios {
   with_tool(() => {
-    touching = feature("[[[0,0],[300,0],[0,300],[0,0]],[[200,100],[200,200],[100,200],[200,100]]]")
+    touching = plot_of("[[[0,0],[300,0],[0,300],[0,0]],[[200,100],[200,200],[100,200],[200,100]]]")
     write_file("f", collection([touching]))
     write_file("lone", touching)
     for layer in layers {
@@ -499,7 +473,7 @@ test "a piece that only touches the first ring is refused, in any kind of file" 
 
 test "a territory whose only ground was taken for a hole is told so" with scenarios {
   with_tool(() => {
-    write_file("t", collection([feature("[{rectangle(0, 0, 0, 1)},{rectangle(5, 0, 900, 900)}]")]))
+    write_file("t", collection([plot_of("[{rectangle(0, 0, 0, 1)},{rectangle(5, 0, 900, 900)}]")]))
     expect run_command("--territory t") == idle_hole("t", "features[0].geometry.coordinates[1]")
   })
 }
@@ -522,7 +496,7 @@ test "a piece whose hole comes first, or whose ring comes twice, is refused" wit
       "{outer},{outer}",
       "{hole},{outer},{rectangle(300, 300, 400, 400)}",
     ] {
-      pieces = feature("[[{rectangle(900, 900, 1000, 1000)}],[{rings}]]", shape: "MultiPolygon")
+      pieces = plot_of("[[{rectangle(900, 900, 1000, 1000)}],[{rings}]]", shape: "MultiPolygon")
       write_file("c", collection([plot(1500, 0, 1600, 100, 2019), pieces]))
       for output in outputs + ["--by-area 2020"] {
         expect run_command("--territory t --clearing c {output}")
@@ -536,7 +510,7 @@ test "holes may take a polygon away between them, in any file and outside the te
     with scenarios {
   with_tool(() => {
     halves = "{rectangle(5000, 0, 5100, 100)},{rectangle(5100, 0, 5200, 100)}"
-    polygon = feature("[{rectangle(5000, 0, 5200, 100)},{halves}]")
+    polygon = plot_of("[{rectangle(5000, 0, 5200, 100)},{halves}]")
     write_file("f", collection([polygon]))
     write_file("lone", polygon)
     for layer in layers {
@@ -554,7 +528,7 @@ test "a hole that's partly outside, or encloses no ground, is accepted" with sce
     pieces = "[[{rectangle(0, 0, 100, 100)}],[{rectangle(200, 0, 1000, 800)}]]"
     flat = "[[1500,0],[1600,0],[1550,0],[1500,0]]"
     holed = "[{rectangle(1200, 0, 1400, 200)},{rectangle(1300, 50, 1401, 150)},{flat}]"
-    write_file("c", collection([feature(pieces, shape: "MultiPolygon"), feature(holed, 2021)]))
+    write_file("c", collection([plot_of(pieces, shape: "MultiPolygon"), plot_of(holed, 2021)]))
     outcome = run_command("--territory t --clearing c")
     expect outcome.exit_code == 0
     expect unpadded(outcome.stdout)[4..7] == [
@@ -586,11 +560,6 @@ test "names that differ in their kind of apostrophe are one area" with scenarios
       "2020 0.0000 0.0000 0.0000 0.0000 0.0000 150.0000",
     ]
   })
-}
-
-// `properties` are the members of a JSON object, without its braces.
-fn garden(west: Int, south: Int, east: Int, north: Int, properties: Str = "") -> Text {
-  plot(west, south, east, north).replace(`"year":2020,"name":"A"`, properties)
 }
 
 test "ground takes its history along as it enters and leaves the gardens" with scenarios {
@@ -915,7 +884,7 @@ test "a replanted fallow is from regrowing, unless an earlier report says otherw
 test "--rotation writes exact CSV, with rows for a garden that misses the territory"
     with scenarios {
   with_tool(() => {
-    write_file("c", collection([feature("[[[0,0],[300,0],[0,100],[0,0]]]", 2018)]))
+    write_file("c", collection([plot_of("[[[0,0],[300,0],[0,100],[0,0]]]", 2018)]))
     write_file("g", collection([
       garden(0, 0, 100, 100, `"first_year":2020,"last_year":2021`),
       garden(0, 0, 100, 100, `"first_year":2020,"last_year":2020`),
@@ -1040,8 +1009,8 @@ test "a total by area is worked out exactly, and only then rounded" with scenari
   with_tool(() => {
     write_file("t", plot(0, 0, 200, 100))
     write_file("c", collection([
-      feature("[[[0,0],[11,0],[0,11],[0,0]]]", 2023),
-      feature("[[[100,0],[121,0],[100,21],[100,0]]]", 2023),
+      plot_of("[[[0,0],[11,0],[0,11],[0,0]]]", 2023),
+      plot_of("[[[100,0],[121,0],[100,21],[100,0]]]", 2023),
     ]))
     write_file("a", collection([
       plot(0, 0, 100, 100, name: "Serra"),
@@ -1174,7 +1143,7 @@ test "--by-area needs a year of four digits, and no other kind of output" with s
 test "--by-area has the ledger's refusals, before its own" with scenarios {
   with_tool(() => {
     pieces = "[{rectangle(0, 0, 100, 100)},{rectangle(200, 0, 1000, 800)}]"
-    write_file("c", collection([feature(pieces)]))
+    write_file("c", collection([plot_of(pieces)]))
     for rest in ["2020 --areas a", "2021 --areas a", "2020"] {
       expect run_command("--territory t --clearing c --by-area {rest}")
         == idle_hole("c", "features[0].geometry.coordinates[1]")
