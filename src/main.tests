@@ -236,7 +236,7 @@ test "grids are told apart even if their names end in the same number" with scen
       write_file("2020", on_grid(collection([plot(0, 0, 500, 500)]), grid))
       write_file("2021", on_grid(collection([plot(64, 0, 564, 500, 2021)]), other))
       command = "--territory t --areas a --clearing 2020"
-      for output in outputs + ["--by-area 2020"] {
+      for output in outputs {
         expect run_command("{command} --clearing 2021 {output}")
           == mixed_grids("2020", grid, "2021", other)
         expect run_command("{command} --clearing 2020 {output}").exit_code == 0
@@ -343,7 +343,7 @@ const grid_names: List<List<Text>> = [
   ["epsg"],
 ]
 
-const outputs: List<Text> = ["", "--exact", "--csv", "--trapezoids", "--rotation"]
+const outputs: List<Text> = ["", "--exact", "--csv", "--trapezoids", "--rotation", "--by-area 2020"]
 const layers: List<Text> = ["--territory", "--clearing", "--regrowth", "--gardens", "--areas"]
 
 test "two names are one grid just when they're in one row" with scenarios {
@@ -386,8 +386,8 @@ test "a file with no name or EPSG code in its top level's crs goes with any grid
   })
 }
 
-type LayerIndex = Int where 0 <= it < 5
-type OutputIndex = Int where 0 <= it < 5
+type LayerIndex = Int where 0 <= it < layers.size
+type OutputIndex = Int where 0 <= it < outputs.size
 type FileShape = lone_feature | one_feature | no_features
 type GridRow = Int where 0 <= it < 2
 type Spelling = Int where 0 <= it < 3
@@ -400,6 +400,9 @@ test "a run is refused just when two of its files name different grids" (
 ) with scenarios {
   with_tool(() => {
     var command = "--territory t {outputs[output]}", named = List<(Int, Text, Text)>()
+
+    // That page needs a named area and a report. The example's files name no grid.
+    if outputs[output].starts_with("--by-area") { command.add(" --areas a --clearing c") }
     for at, file in files {
       square = plot(0, 0, 100, 100)
       var contents = match file.shape {
@@ -498,7 +501,7 @@ test "a piece whose hole comes first, or whose ring comes twice, is refused" wit
     ] {
       pieces = plot_of("[[{rectangle(900, 900, 1000, 1000)}],[{rings}]]", shape: "MultiPolygon")
       write_file("c", collection([plot(1500, 0, 1600, 100, 2019), pieces]))
-      for output in outputs + ["--by-area 2020"] {
+      for output in outputs {
         expect run_command("--territory t --clearing c {output}")
           == swallowed("c", "features[1].geometry.coordinates[1]")
       }
@@ -754,7 +757,7 @@ test "a garden's first year in capitals is refused" with scenarios {
   with_tool(() => {
     write_file("c", collection([plot(0, 0, 200, 200)]))
     write_file("g", collection([garden(0, 0, 200, 200, `"FIRST_YEAR":2022`)]))
-    for output in outputs + ["--by-area 2020"] {
+    for output in outputs {
       expect run_command("{every_layer} {output}") == failure(
         1,
         `g: "features[0].properties.FIRST_YEAR": has capitals: write it in small letters`,
