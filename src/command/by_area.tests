@@ -208,3 +208,34 @@ test "--by-area needs a year of four digits, and no other kind of output" with s
     expect run_command("--help").stdout.contains("--by-area YEAR")
   })
 }
+
+test "a garden in two named areas is counted once in its own total" with scenarios {
+  with_tool(() => {
+    write_file("c", collection([plot(400, 0, 1100, 100, 2020), plot(700, 0, 1600, 200, 2023)]))
+    write_file("r", collection([plot(800, 0, 900, 100, 2021)]))
+    write_file("g", collection([garden(900, 0, 1000, 200)]))
+    write_file("a", collection([
+      plot(0, 0, 1000, 1000, name: "Serra, alta"),
+      plot(800, 0, 1500, 1000, name: "007"),
+    ]))
+    stdout = """
+      == 2023 by area ==
+
+      Outside gardens
+      Where                    First clearing  Repeat clearing  Regrowth  Still cleared  Still regrowing  Never cleared
+      Area: Serra, alta                2.0000           1.0000    0.0000         4.0000           0.0000        91.0000
+      Area: 007                       10.0000           1.0000    0.0000         1.0000           0.0000        56.0000
+      Outside the named areas          2.0000           0.0000    0.0000         0.0000           0.0000        48.0000
+      Total                           13.0000           1.0000    0.0000         5.0000           0.0000       179.0000
+
+      Community gardens
+      Where                    First clearing  Repeat clearing  Regrowth  Still cleared  Still regrowing  Never cleared
+      Area: Serra, alta                1.0000           0.0000    0.0000         1.0000           0.0000         0.0000
+      Area: 007                        1.0000           0.0000    0.0000         1.0000           0.0000         0.0000
+      Outside the named areas          0.0000           0.0000    0.0000         0.0000           0.0000         0.0000
+      Total                            1.0000           0.0000    0.0000         1.0000           0.0000         0.0000
+
+      """
+    expect run_command("{every_layer} --by-area 2023") == CommandResult { stdout }
+  })
+}

@@ -1,5 +1,6 @@
 // The ledger's tables and CSV, and the warnings about its reports.
 import server/scenarios { CommandResult, run_command, write_file }
+import ../features { collection, garden, plot, plot_of }
 import ../main { every_layer, example_ledger, regrowth, with_tool }
 
 test "the example's ledger is the same however often its files are given" with scenarios {
@@ -84,5 +85,96 @@ test "regrowth beside a first or a repeat clearing gets a warning too" with scen
     write_file("after", regrowth.replace("2022", "2023"))
     reports = "--clearing before --regrowth r --clearing after --regrowth after"
     expect run_command("--territory t {reports}").stderr == "forest-ledger: warning: 2023: {end}"
+  })
+}
+
+test "repeated reports change no figure, and hide no regrowth that's set aside" with scenarios {
+  with_tool(() => {
+    write_file("c", collection([
+      plot(0, 0, 400, 100, 2019),
+      plot(0, 0, 400, 100, 2020),
+      plot(300, 0, 400, 100, 2021),
+      plot(0, 0, 100, 100, 2023),
+      plot(1000, 0, 1100, 100, 2023),
+    ]))
+    write_file("r", collection([
+      plot(0, 0, 400, 100, 2021),
+      plot(1000, 0, 1200, 100, 2021),
+      plot(0, 0, 200, 100, 2022),
+    ]))
+    stdout = """
+      == Whole territory (200.0000 ha) ==
+
+      Outside gardens: 200.0000 ha
+      Year   First clearing  Repeat clearing  Regrowth  Still cleared  Still regrowing  Never cleared
+      2019           4.0000           0.0000    0.0000         0.0000           0.0000       196.0000
+      2020           0.0000           0.0000    0.0000         4.0000           0.0000       196.0000
+      2021           0.0000           0.0000    3.0000         1.0000           0.0000       196.0000
+      2022           0.0000           0.0000    0.0000         1.0000           3.0000       196.0000
+      2023           1.0000           1.0000    0.0000         1.0000           2.0000       195.0000
+      Total          5.0000           1.0000    3.0000
+
+      Community gardens: none
+
+      """
+    stderr = """
+      forest-ledger: warning: 2021: 1.0000 ha of regrowth isn't counted, since it is also reported as cleared that year
+      forest-ledger: warning: 2021: 2.0000 ha of regrowth isn't counted, since it has no earlier clearing on record
+
+      """
+    expect run_command("--territory t --clearing c --regrowth r")
+      == CommandResult { stdout, stderr }
+  })
+}
+
+test "--exact splits a slanted clearing between the two accounts" with scenarios {
+  with_tool(() => {
+    write_file("c", collection([
+      plot_of("[[[0,0],[300,0],[0,100],[0,0]]]"),
+      plot(0, 0, 200, 100, 2022),
+    ]))
+    write_file("g", collection([garden(0, 0, 100, 100)]))
+    stdout = """
+      == Whole territory (2000000 m2) ==
+
+      Outside gardens: 1990000 m2
+      Year   First clearing  Repeat clearing  Regrowth  Still cleared  Still regrowing  Never cleared
+      2020         6666 2/3                0         0              0                0    1983333 1/3
+      2022             5000                0         0       6666 2/3                0    1978333 1/3
+      Total       11666 2/3                0         0
+
+      Community gardens: 10000 m2
+      Year   First clearing  Repeat clearing  Regrowth  Still cleared  Still regrowing  Never cleared
+      2020         8333 1/3                0         0              0                0       1666 2/3
+      2022         1666 2/3                0         0       8333 1/3                0              0
+      Total           10000                0         0
+
+      """
+    expect run_command("--territory t --clearing c --gardens g --exact") == CommandResult { stdout }
+  })
+}
+
+test "--csv lists shared ground in each of its named areas" with scenarios {
+  with_tool(() => {
+    write_file("c", collection([plot(400, 0, 1100, 100)]))
+    write_file("g", collection([garden(900, 0, 1000, 200)]))
+    write_file("a", collection([
+      plot(0, 0, 1000, 1000, name: "Serra, alta"),
+      plot(800, 0, 1500, 1000, name: "007"),
+    ]))
+    stdout = """
+      \u{feff}scope,name,account,year,first_clearing_ha,repeat_clearing_ha,regrowth_ha,still_cleared_ha,still_regrowing_ha,never_cleared_ha,total_ha
+      territory,,outside_gardens,2020,6.0000,0.0000,0.0000,0.0000,0.0000,192.0000,198.0000
+      territory,,gardens,2020,1.0000,0.0000,0.0000,0.0000,0.0000,1.0000,2.0000
+      named_area,"Serra, alta",outside_gardens,2020,5.0000,0.0000,0.0000,0.0000,0.0000,93.0000,98.0000
+      named_area,"Serra, alta",gardens,2020,1.0000,0.0000,0.0000,0.0000,0.0000,1.0000,2.0000
+      "named_area","'007","outside_gardens","2020","2.0000","0.0000","0.0000","0.0000","0.0000","66.0000","68.0000"
+      "named_area","'007","gardens","2020","1.0000","0.0000","0.0000","0.0000","0.0000","1.0000","2.0000"
+      outside_named_areas,,outside_gardens,2020,0.0000,0.0000,0.0000,0.0000,0.0000,50.0000,50.0000
+      outside_named_areas,,gardens,2020,0.0000,0.0000,0.0000,0.0000,0.0000,0.0000,0.0000
+
+      """
+    expect run_command("--territory t --clearing c --gardens g --areas a --csv")
+      == CommandResult { stdout }
   })
 }

@@ -122,9 +122,17 @@ test "--by-area has the ledger's refusals, before its own" with scenarios {
   with_tool(() => {
     pieces = "[{rectangle(0, 0, 100, 100)},{rectangle(200, 0, 1000, 800)}]"
     write_file("c", collection([plot_of(pieces)]))
-    for rest in ["2020 --areas a", "2021 --areas a", "2020"] {
+    for rest in ["2020 --areas a", "2021 --areas a", "2020", "2021"] {
       expect run_command("--territory t --clearing c --by-area {rest}")
         == idle_hole("c", "features[0].geometry.coordinates[1]")
     }
+  })
+}
+
+test "a territory whose hole comes first is told so" with scenarios {
+  with_tool(() => {
+    rings = "[{rectangle(100, 100, 200, 200)},{rectangle(0, 0, 2000, 1000)}]"
+    write_file("t", collection([plot_of(rings)]))
+    expect run_command("--territory t") == swallowed("t", "features[0].geometry.coordinates")
   })
 }

@@ -144,8 +144,11 @@ test "the rotation's CSV keeps a spreadsheet from changing an area's name" with 
 
 test "--rotation with --trapezoids is a wrong option" with scenarios {
   with_tool(() => {
-    outcome = run_command("{every_layer} --rotation --trapezoids")
-    expect outcome.exit_code == 2 and outcome.stdout == ""
-    expect outcome.stderr.contains("--rotation can't be used with --trapezoids")
+    write_file("dated", collection([garden(0, 0, 100, 100, `"first_year":2020,"last_year":2021`)]))
+    for files in [every_layer, "--territory t --gardens dated"] {
+      outcome = run_command("{files} --rotation --trapezoids")
+      expect outcome.exit_code == 2 and outcome.stdout == ""
+      expect outcome.stderr.contains("--rotation can't be used with --trapezoids")
+    }
   })
 }

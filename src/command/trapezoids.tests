@@ -1,6 +1,6 @@
 // The list of trapezoids, with --trapezoids.
 import server/scenarios { CommandResult, run_command, write_file }
-import ../features { collection, garden, plot }
+import ../features { collection, garden, plot, plot_of }
 import ../main { areas, every_layer, gardens, with_tool }
 
 test "--trapezoids prints each one's corners and history" with scenarios {
@@ -57,5 +57,27 @@ test "--trapezoids tells a name with a semicolon from two names" with scenarios 
     write_file("village", areas.replace("Upper River", "Village"))
     expect run_command("--territory t --areas one --trapezoids").stdout
       != run_command("--territory t --areas lake --areas village --trapezoids").stdout
+  })
+}
+
+test "a trapezoid's history leaves out the reports that only repeat" with scenarios {
+  with_tool(() => {
+    triangle = "[[[0,0],[300,0],[0,100],[0,0]]]"
+    write_file("t", collection([plot_of(triangle)]))
+    write_file("c", collection([
+      plot_of(triangle, 2020),
+      plot_of(triangle, 2021),
+      plot(0, 0, 100, 100, 2024),
+    ]))
+    write_file("r", collection([plot_of(triangle, 2022), plot_of(triangle, 2023)]))
+    write_file("a", collection([plot_of(triangle, name: "Serra"), plot_of(triangle, name: "Lago")]))
+    stdout = """
+      \u{feff}west,east,southwest,southeast,northwest,northeast,account,named_areas,history
+      0,100,0,0,100,66 2/3,outside_gardens,"Lago; Serra","2020 first_clearing; 2022 regrowth; 2024 repeat_clearing"
+      100,300,0,0,66 2/3,0,outside_gardens,"Lago; Serra","2020 first_clearing; 2022 regrowth"
+
+      """
+    expect run_command("--territory t --clearing c --regrowth r --areas a --trapezoids")
+      == CommandResult { stdout }
   })
 }
