@@ -5,6 +5,7 @@ import ./gardens { Span }
 import ./geometry { Corner, Meters, Ring, max_meters }
 import ./grid { Grid }
 import ./history { Year }
+import ./names { name_key }
 import ./overlay { Outline, Polygon, Role }
 
 // What a file's features are.
@@ -99,7 +100,7 @@ fn has_year_but_no_start(garden: Node) -> Bool {
 fn read_name(node: Node) -> Text {
   written = node.text()
   name = unicode.trim(written)
-  if overlay.name_key(name).is_empty() { fail node.error("can't be blank") }
+  if name_key(name).is_empty() { fail node.error("can't be blank") }
   if name.char_list().any(letter => letter.is_unsafe_to_print()) {
     fail node.error("can't have control characters")
   }

@@ -1,4 +1,5 @@
 import ./features { collection, feature, with_crs }
+import ./names { count_areas }
 import ./shapes { outline, ring }
 
 const triangle = "[[0,0],[4,0],[0,4],[0,0]]"
@@ -203,12 +204,6 @@ test "a name that shows nothing is blank" {
     == "properties.name can't be blank"
 }
 
-fn count_areas(names: [Text]) -> Int {
-  var outlines = names.map(name => outline(:named_area(name), []))
-  overlay.unify_names(edit outlines)
-  Set.of(outlines.map(found => found.role)).size
-}
-
 test "no space or invisible character in Unicode makes a name, or tells two apart" {
   for code in 0..=0x10ffff {
     unseen = Char.of(u32(code)) else continue
@@ -221,30 +216,6 @@ test "no space or invisible character in Unicode makes a name, or tells two apar
     seen: Text = if unseen.is_space() { "Rio Azul" } else { "RioAzul" }
     expect count_areas([seen, "Rio{unseen}Azul"]) == 1
   }
-}
-
-test "names that differ in an accent, a sign or a break between words are different areas" {
-  expect count_areas(["Lote 1 2", "Lote 12", "Lote 1-2", "Loté 12", "Lo'te 12"]) == 5
-}
-
-test "just four characters in Unicode count as an apostrophe" {
-  var alike = List<Int>()
-  key = overlay.name_key("Ka'apor")
-  for code in 0..=0x10ffff {
-    letter = Char.of(u32(code)) else continue
-    if overlay.name_key("Ka{letter}apor") == key { alike.push(code) }
-  }
-
-  expect alike == [0x27, 0x2bc, 0x2018, 0x2019]
-}
-
-test "an apostrophe's kind never tells two names apart, but its place does" {
-  (one, other) = (each("'", "‘", "’", "ʼ"), each("'", "‘", "’", "ʼ"))
-  expect count_areas(["'Y'y'", "{one}y{other}y{one}"]) == 1
-  expect count_areas(["Yy", "{one}Yy", "Y{one}y", "Y{one}{other}y", "Yy{other}"]) == 5
-
-  // This letter is an n with an apostrophe before it.
-  expect count_areas(["\u{149}", "{one}n"]) == 1
 }
 
 test "damaged input is read or refused, and never panics" (position: u8, byte: u8?, layer: Layer) {

@@ -8,6 +8,7 @@ import ./geojson { Layer, LayerFile, Layout }
 import ./grid { Grid }
 import ./history { Year }
 import ./ledger
+import ./names
 import ./overlay { Outline, Overlay, Patch }
 import ./report
 import ./rotation
@@ -137,7 +138,7 @@ fn read_input(options: Options) -> Input {
   input.read_layer(options.regrowth, :regrowth)
   input.read_layer(options.gardens, :gardens)
   input.read_layer(options.areas, :named_areas)
-  overlay.unify_names(edit input.outlines)
+  names.unify_names(edit input.outlines)
   input
 }
 
