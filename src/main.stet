@@ -4,11 +4,10 @@ import io
 import system
 import ./audit
 import ./by_area { Page }
-import ./geojson { Layer, LayerFile, Layout }
-import ./grid { Grid }
+import ./failure { Failure }
 import ./history { Year }
+import ./input { Input }
 import ./ledger
-import ./names
 import ./overlay { Outline, Overlay, Patch }
 import ./report
 import ./rotation
@@ -48,120 +47,19 @@ Options is cli.Cli {
   by_area as "--by-area YEAR"
 }
 
-// The ways that a run can fail. Each one holds the message for the user.
-type Failure = invalid_input(Text) | read_failed(Text) | write_failed(Text)
-
-// A file, whose outlines are those from `start` up to `end` in the input.
-type Source {
-  name: Text,
-  grid: Grid?,
-  layout: Layout,
-  has_ignored_year: Bool,
-  start: Size,
-  end: Size,
-}
-
-spec fn Source.can_overlay(self, other: Source) -> Bool {
-  if @grid is some(own) and other.grid is some(others) { own.is_same_as(others) } else { true }
-}
-
-type Input { outlines: List<Outline> = [], sources: List<Source> = [] }
-  // No two files name different grids.
-  claim every source in @sources {
-    every other in @sources { source.can_overlay(other) }
-  }
-
-// The files so far are on one grid, so it's enough to compare with the first that names it.
-fn Input.check_grid(self, name: Str, grid: Grid) {
-  claim fails == any source in @sources {
-    source.grid is some(earlier) and not earlier.is_same_as(grid)
-  }
-
-  first = @sources.first_where(source => source.grid is not none) else return
-  if first.grid is some(earlier) and not earlier.is_same_as(grid) {
-    fail Failure.invalid_input(
-      "{first.name} names the grid \"{earlier.name}\", but {name} names \"{grid.name}\": "
-        + "export them on one grid"
-    )
-  }
-}
-
-fn Input.read_layer(edit self, files: [cli.File], layer: Layer) {
-  for file in files {
-    contents = io.read(file.path()) catch e { fail Failure.read_failed("{e}") }
-    LayerFile { outlines, grid, layout, has_ignored_year } = geojson.read_layer(
-      contents, layer,
-    ) catch e {
-      fail Failure.invalid_input("{file.text()}: {e}")
-    }
-
-    if grid is some(named) { @check_grid(file.text(), named) }
-    start = @outlines.size
-    @outlines.append(outlines)
-    end = @outlines.size
-    @sources.push(Source { name: file.text(), grid, layout, has_ignored_year, start, end })
-  }
-}
-
-// A separate piece that's saved as a hole would be left out of every figure, and so would one whose
-// hole is saved as its outer ring.
-fn Input.checked_overlay(self) -> Overlay {
-  claim if succeeds { result.idle_ring is none }
-
-  found = Overlay(@outlines)
-  idle = found.idle_ring else return found
-  source = @sources.first_where(source => idle.outline < source.end)
-    else panic("every outline is from a file")
-  path = source.layout.polygon_path(idle.outline - source.start, idle.part)
-  if idle.ring == 0 {
-    fail Failure.invalid_input(
-      "{source.name}: \"{path}\": is a polygon whose holes take all of its ground away. "
-        + "The outer ring comes first, and only once"
-    )
-  }
-
-  fail Failure.invalid_input(
-    "{source.name}: \"{path}[{idle.ring}]\": is a hole that takes no ground from its polygon. "
-      + "Separate pieces need a MultiPolygon"
-  )
-}
-
 fn read_input(options: Options) -> Input {
-  var input = Input {}
+  var input = Input()
   input.read_layer(options.territory, :territory)
-  if overlay.territory_area(input.outlines).is_zero() {
-    _ = input.checked_overlay()  // If its ground was taken for a hole, that's the fault to report.
-    fail Failure.invalid_input("the territory's boundary encloses no ground")
-  }
-
+  input.check_territory()
   input.read_layer(options.clearing, :clearing)
   input.read_layer(options.regrowth, :regrowth)
   input.read_layer(options.gardens, :gardens)
   input.read_layer(options.areas, :named_areas)
-  names.unify_names(edit input.outlines)
   input
 }
 
 fn warn(message: Str) {
   Log.line("forest-ledger: warning: {system.unquoted_line(message)}")
-}
-
-// A file on the wrong map grid would otherwise pass for a year with no clearing.
-fn warn_of_unused(source: Source, unused_outlines: [Size]) {
-  unused = unused_outlines.filter(index => source.start <= index < source.end)
-  first = unused.first() else return
-  warn(
-    "{source.name}: no ground in the territory is covered by {unused.size} of its "
-      + "{source.end - source.start} outlines, starting with features[{first - source.start}]"
-  )
-}
-
-fn warn_of_ignored_year(source: Source) {
-  if not source.has_ignored_year { return }
-  warn(
-    "{source.name}: a garden's year is ignored, so one with no first_year or last_year "
-      + "holds for every year"
-  )
 }
 
 fn summary(options: Options, outlines: [Outline], patches: [Patch], unit: report.Unit) -> Text {
@@ -195,11 +93,7 @@ fn run(options: Options) {
   if options.by_area is some(year) { page = page_by_area(input.outlines, patches, year) }
 
   unit: report.Unit = if options.exact { :exact_square_meters } else { :rounded_hectares }
-  for source in input.sources {
-    warn_of_ignored_year(source)
-    warn_of_unused(source, unused_outlines)
-  }
-
+  for message in input.warnings(unused_outlines) { warn(message) }
   for set_aside in ledger.set_aside_regrowth(input.outlines, patches) {
     for message in report.warnings(set_aside, unit) { warn(message) }
   }
