@@ -152,12 +152,15 @@ pub fn Layout.polygon_path(self, feature: Size, part: Size) -> Text {
   "{to_feature}geometry.coordinates{to_part}"
 }
 
-pub data LayerFile {
-  outlines: List<Outline>,  // One for each feature, in order.
+// What there is to know about a file, apart from its outlines.
+pub data FileDetails {
   grid: Grid?,
   layout: Layout,
   has_ignored_year: Bool,  // Whether some garden has a `year`, but no `first_year`.
 }
+
+// There's one outline for each feature, in order.
+pub data LayerFile { outlines: List<Outline>, details: FileDetails }
 
 pub fn read_layer(source: [u8], layer: Layer) -> LayerFile {
   document = json.parse(source)
@@ -173,8 +176,10 @@ pub fn read_layer(source: [u8], layer: Layer) -> LayerFile {
     features.map(feature => feature.at("geometry").at("type").as_text() is some("MultiPolygon"))
   LayerFile {
     outlines: features.map(feature => read_feature(feature, layer)),
-    grid: read_grid(root.at("crs")),
-    layout: Layout { is_collection, is_multipolygon },
-    has_ignored_year: layer is :gardens and features.any(has_year_but_no_start),
+    details: FileDetails {
+      grid: read_grid(root.at("crs")),
+      layout: Layout { is_collection, is_multipolygon },
+      has_ignored_year: layer is :gardens and features.any(has_year_but_no_start),
+    },
   }
 }

@@ -40,7 +40,9 @@ test "a file is read with the extra members that a GIS exports" {
   expect read_layer(source, :clearing).outlines == [outline(:clearing(2021), corners)]
 }
 
-fn grid_of(crs: Str) -> Grid? { read_layer(with_crs(collection([]), crs), :territory).grid }
+fn grid_of(crs: Str) -> Grid? {
+  read_layer(with_crs(collection([]), crs), :territory).details.grid
+}
 
 // Each is a crs, with # in place of its code. Those in one row name one grid.
 const crs_forms: List<List<Text>> = [
@@ -192,11 +194,11 @@ test "a garden's year, however it's spelled, is used, refused or warned of" (
     last: Year? = if names.has(:last_year) { 2020 } else { none }
     file = read_layer(source, :gardens)
     expect file.outlines[0].role == :garden(Span { first, last })
-    expect file.has_ignored_year == (names.has(:year) and first is none)
+    expect file.details.has_ignored_year == (names.has(:year) and first is none)
   }
 
   // Other layers have no use for these years.
-  expect not read_layer(source, :territory).has_ignored_year
+  expect not read_layer(source, :territory).details.has_ignored_year
 }
 
 test "a name that shows nothing is blank" {

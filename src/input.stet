@@ -2,23 +2,20 @@
 import cli
 import io
 import ./failure { Failure }
-import ./geojson { Layer, LayerFile, Layout }
+import ./geojson { FileDetails, Layer, LayerFile }
 import ./grid { Grid }
 import ./names
 import ./overlay { Outline, Overlay }
 
 // A file, whose outlines are those from `start` up to `end` in the input.
-type Source {
-  name: Text,
-  grid: Grid?,
-  layout: Layout,
-  has_ignored_year: Bool,
-  start: Size,
-  end: Size,
-}
+type Source { name: Text, details: FileDetails, start: Size, end: Size }
 
 spec fn Source.can_overlay(self, other: Source) -> Bool {
-  if @grid is some(own) and other.grid is some(others) { own.is_same_as(others) } else { true }
+  if @details.grid is some(own) and other.details.grid is some(others) {
+    own.is_same_as(others)
+  } else {
+    true
+  }
 }
 
 pub type Input { pub readonly outlines: List<Outline>, sources: List<Source> }
@@ -32,11 +29,11 @@ pub fn Input.new() -> Input { Input { outlines: [], sources: [] } }
 // The files so far are on one grid, so it's enough to compare with the first that names it.
 fn Input.check_grid(self, name: Str, grid: Grid) {
   claim fails == any source in @sources {
-    source.grid is some(earlier) and not earlier.is_same_as(grid)
+    source.details.grid is some(earlier) and not earlier.is_same_as(grid)
   }
 
-  first = @sources.first_where(source => source.grid is not none) else return
-  if first.grid is some(earlier) and not earlier.is_same_as(grid) {
+  first = @sources.first_where(source => source.details.grid is not none) else return
+  if first.details.grid is some(earlier) and not earlier.is_same_as(grid) {
     fail Failure.invalid_input(
       "{first.name} names the grid \"{earlier.name}\", but {name} names \"{grid.name}\": "
         + "export them on one grid"
@@ -47,17 +44,15 @@ fn Input.check_grid(self, name: Str, grid: Grid) {
 pub fn Input.read_layer(edit self, files: [cli.File], layer: Layer) {
   for file in files {
     contents = io.read(file.path()) catch e { fail Failure.read_failed("{e}") }
-    LayerFile { outlines, grid, layout, has_ignored_year } = geojson.read_layer(
-      contents, layer,
-    ) catch e {
+    LayerFile { outlines, details } = geojson.read_layer(contents, layer) catch e {
       fail Failure.invalid_input("{file.text()}: {e}")
     }
 
-    if grid is some(named) { @check_grid(file.text(), named) }
+    if details.grid is some(named) { @check_grid(file.text(), named) }
     start = @outlines.size
     @outlines.append(outlines)
     end = @outlines.size
-    @sources.push(Source { name: file.text(), grid, layout, has_ignored_year, start, end })
+    @sources.push(Source { name: file.text(), details, start, end })
   }
 
   if layer is :named_areas { names.unify_names(edit @outlines) }
@@ -72,7 +67,7 @@ pub fn Input.checked_overlay(self) -> Overlay {
   idle = found.idle_ring else return found
   source = @sources.first_where(source => idle.outline < source.end)
     else panic("every outline is from a file")
-  path = source.layout.polygon_path(idle.outline - source.start, idle.part)
+  path = source.details.layout.polygon_path(idle.outline - source.start, idle.part)
   if idle.ring == 0 {
     fail Failure.invalid_input(
       "{source.name}: \"{path}\": is a polygon whose holes take all of its ground away. "
@@ -94,7 +89,7 @@ pub fn Input.check_territory(self) {
 }
 
 fn Source.ignored_year_warning(self) -> Text? {
-  if not @has_ignored_year { return none }
+  if not @details.has_ignored_year { return none }
   "{@name}: a garden's year is ignored, so one with no first_year or last_year holds for every year"
 }
 
