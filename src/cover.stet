@@ -191,6 +191,13 @@ fn RingTable.takes_away_at(self, at: Size, windings: Windings) -> Bool {
 // outer ring is 0.
 pub data RingPlace { outline: Size, part: Size, ring: Size }
 
+// What's wrong with an idle ring. A hole comes with its index among its polygon's rings.
+pub type RingFault = swallowed_polygon | idle_hole(Size)
+
+pub fn RingPlace.fault(self) -> RingFault {
+  if @ring == 0 { :swallowed_polygon } else { :idle_hole(@ring) }
+}
+
 // What a ring does to the ground that has been seen so far. An outer ring counts if its polygon
 // covers some, and a hole if it takes some away.
 data RingEffect { encloses: Bool = false, counts: Bool = false }

@@ -1,6 +1,7 @@
 // Gathers the outlines from all of a run's files, and words what's wrong with any of those files.
 import cli
 import io
+import ./cover { RingPlace }
 import ./failure { Failure }
 import ./geojson { FileDetails, Layer, LayerFile }
 import ./grid { Grid }
@@ -58,34 +59,35 @@ pub fn Input.read_layer(edit self, files: [cli.File], layer: Layer) {
   if layer is :named_areas { names.unify_names(edit @outlines) }
 }
 
+fn Input.ring_refusal(self, idle: RingPlace) -> Failure {
+  source = @sources.first_where(source => idle.outline < source.end)
+    else panic("every outline is from a file")
+  path = source.details.layout.polygon_path(idle.outline - source.start, idle.part)
+  :invalid_input(match idle.fault() {
+    :swallowed_polygon =>
+      "{source.name}: \"{path}\": is a polygon whose holes take all of its ground away. "
+        + "The outer ring comes first, and only once"
+    :idle_hole(ring) =>
+      "{source.name}: \"{path}[{ring}]\": is a hole that takes no ground from its polygon. "
+        + "Separate pieces need a MultiPolygon"
+  })
+}
+
 // A separate piece that's saved as a hole would be left out of every figure, and so would one whose
 // hole is saved as its outer ring.
 pub fn Input.checked_overlay(self) -> Overlay {
   claim if succeeds { result.idle_ring is none }
 
   found = Overlay(@outlines)
-  idle = found.idle_ring else return found
-  source = @sources.first_where(source => idle.outline < source.end)
-    else panic("every outline is from a file")
-  path = source.details.layout.polygon_path(idle.outline - source.start, idle.part)
-  if idle.ring == 0 {
-    fail Failure.invalid_input(
-      "{source.name}: \"{path}\": is a polygon whose holes take all of its ground away. "
-        + "The outer ring comes first, and only once"
-    )
-  }
-
-  fail Failure.invalid_input(
-    "{source.name}: \"{path}[{idle.ring}]\": is a hole that takes no ground from its polygon. "
-      + "Separate pieces need a MultiPolygon"
-  )
+  if found.idle_ring is some(idle) { fail @ring_refusal(idle) }
+  found
 }
 
+// Refuses a territory with no ground. If an idle ring is to blame, that's the fault to report.
 pub fn Input.check_territory(self) {
-  if overlay.territory_area(@outlines).is_zero() {
-    _ = @checked_overlay()  // If its ground was taken for a hole, that's the fault to report.
-    fail Failure.invalid_input("the territory's boundary encloses no ground")
-  }
+  if not overlay.territory_area(@outlines).is_zero() { return }
+  if Overlay(@outlines).idle_ring is some(idle) { fail @ring_refusal(idle) }
+  fail Failure.invalid_input("the territory's boundary encloses no ground")
 }
 
 fn Source.ignored_year_warning(self) -> Text? {
