@@ -9,7 +9,7 @@ import ./history { Year }
 import ./input { Input }
 import ./ledger
 import ./overlay { Outline, Overlay, Patch }
-import ./report
+import ./report { Unit }
 import ./rotation
 import ./sweep
 
@@ -47,6 +47,9 @@ Options is cli.Cli {
   by_area as "--by-area YEAR"
 }
 
+// What a run prints. A page is worked out as soon as it's chosen, since it may be refused.
+type Output = ledger | ledger_csv | rotation | rotation_csv | by_area(Page) | trapezoids
+
 fn read_input(options: Options) -> Input {
   var input = Input()
   input.read_layer(options.territory, :territory)
@@ -56,21 +59,6 @@ fn read_input(options: Options) -> Input {
   input.read_layer(options.gardens, :gardens)
   input.read_layer(options.areas, :named_areas)
   input
-}
-
-fn warn(message: Str) {
-  Log.line("forest-ledger: warning: {system.unquoted_line(message)}")
-}
-
-fn summary(options: Options, outlines: [Outline], patches: [Patch], unit: report.Unit) -> Text {
-  if options.rotation {
-    sections = rotation.sections(outlines, patches)
-    if options.csv { return report.rotation_spreadsheet(sections, unit) }
-    return report.rotation_tables(sections, unit)
-  }
-
-  sections = ledger.sections(outlines, patches)
-  if options.csv { report.spreadsheet(sections, unit) } else { report.tables(sections, unit) }
 }
 
 fn page_by_area(outlines: [Outline], patches: [Patch], year: Year) -> Page {
@@ -84,27 +72,48 @@ fn page_by_area(outlines: [Outline], patches: [Patch], year: Year) -> Page {
   }
 }
 
+// Options has already refused the flags that can't go together.
+fn Output.new(options: Options, outlines: [Outline], patches: [Patch]) -> Output {
+  if options.by_area is some(year) { return :by_area(page_by_area(outlines, patches, year)) }
+  if options.trapezoids { return :trapezoids }
+  if options.rotation {
+    return if options.csv { :rotation_csv } else { :rotation }
+  }
+
+  if options.csv { :ledger_csv } else { :ledger }
+}
+
+fn Output.write(self, outlines: [Outline], patches: [Patch], unit: Unit) {
+  io.with_stdout(print => match self {
+    :ledger => print(report.tables(ledger.sections(outlines, patches), unit))
+    :ledger_csv => print(report.spreadsheet(ledger.sections(outlines, patches), unit))
+    :rotation => print(report.rotation_tables(rotation.sections(outlines, patches), unit))
+    :rotation_csv => print(report.rotation_spreadsheet(rotation.sections(outlines, patches), unit))
+    :by_area(page) => print(report.by_area_tables(page, unit))
+    :trapezoids => report.print_trapezoids(outlines, print)
+  }) catch e {
+    fail Failure.write_failed("the output is incomplete: {e.text()}")
+  }
+}
+
+fn warn(message: Str) {
+  Log.line("forest-ledger: warning: {system.unquoted_line(message)}")
+}
+
 fn run(options: Options) {
   input = read_input(options)
   Overlay { patches, unused_outlines, .. } = input.checked_overlay()
+  unit: Unit = if options.exact { :exact_square_meters } else { :rounded_hectares }
 
   // This comes before the warnings, since a run that's refused has none.
-  var page: Page? = none
-  if options.by_area is some(year) { page = page_by_area(input.outlines, patches, year) }
+  output = Output(options, input.outlines, patches)
 
-  unit: report.Unit = if options.exact { :exact_square_meters } else { :rounded_hectares }
   for message in input.warnings(unused_outlines) { warn(message) }
   for set_aside in ledger.set_aside_regrowth(input.outlines, patches) {
     for message in report.warnings(set_aside, unit) { warn(message) }
   }
 
-  io.with_stdout(print => {
-    if options.trapezoids { return report.print_trapezoids(input.outlines, print) }
-    if page is some(found) { return print(report.by_area_tables(found, unit)) }
-    print(summary(options, input.outlines, patches, unit))
-  }) catch e {
-    fail Failure.write_failed("the output is incomplete: {e.text()}")
-  }
+  output.write(input.outlines, patches, unit)
 }
 
 // Prints the message on standard error, with any control characters escaped, and returns the code.
