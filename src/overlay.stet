@@ -22,15 +22,19 @@ pub fn Role.year(self) -> Year? {
 // An outline covers the ground that any of its polygons does.
 pub data Outline { role: Role, polygons: List<Polygon> }
 
-// All that's known about some ground in the territory.
-pub data Ground {
-  history: History = History {},
+// The outlines that cover a trapezoid in the territory, and all that they say of it.
+pub data Coverage {
+  outlines: List<Size>,  // Their indexes, perhaps with repeats.
+  reports: History = History {},
   garden_years: GardenYears = GardenYears([]),
   named_areas: List<Text> = [],
 }
 
-// All the trapezoids about which the same things are known, apart from reports that only repeat
-// earlier ones. They needn't touch.
+// What tells one patch from another. Its history leaves out the reports that only repeat how the
+// ground lay, so it can't say in which years the ground was reported.
+pub data Ground { history: History, garden_years: GardenYears, named_areas: List<Text> }
+
+// All the trapezoids with the same Ground. They needn't touch.
 pub data Patch { ground: Ground, area: Area }
 
 pub data Overlay {
@@ -39,14 +43,14 @@ pub data Overlay {
   idle_ring: RingPlace?,        // The first that encloses some ground, but to no effect.
 }
 
-// Whether the ground has what an outline in this role says of it. Gardens' spans are joined, so
+// Whether it has what an outline in this role says of the ground. Gardens' spans are joined, so
 // those are claimed year by year instead.
-spec fn Ground.records(self, role: Role) -> Bool {
+spec fn Coverage.records(self, role: Role) -> Bool {
   match role {
     :territory | :garden(_) => true
     :named_area(name) => @named_areas.has(name)
-    :clearing(year) => @history.cleared.has(year)
-    :regrowth(year) => @history.regrown.has(year)
+    :clearing(year) => @reports.cleared.has(year)
+    :regrowth(year) => @reports.regrown.has(year)
   }
 }
 
@@ -63,7 +67,8 @@ spec fn has_garden(outlines: [Outline], indexes: [Size], year: Int) -> Bool {
 }
 
 // The lists are sorted and have no repeats, so that ground with the same facts compares as equal.
-fn ground_under(outlines: [Outline], covering: [Size]) -> Ground {
+fn Coverage.new(outlines: [Outline], take covering: List<Size>) -> Coverage {
+  claim result.outlines == covering
   claim every role: Role {
     result.records(role) == (role is :territory | :garden(_) or has_role(outlines, covering, role))
   }
@@ -72,10 +77,10 @@ fn ground_under(outlines: [Outline], covering: [Size]) -> Ground {
     result.garden_years.has(year) == has_garden(outlines, covering, year)
   }
 
-  var ground = Ground {}, spans = List<Span>()
+  var found = Coverage { outlines: [] }, spans = List<Span>()
   for at, index in covering {
     invariant every role: Role {
-      ground.records(role)
+      found.records(role)
         == (role is :territory | :garden(_) or has_role(outlines, covering[..at], role))
     }
 
@@ -86,21 +91,31 @@ fn ground_under(outlines: [Outline], covering: [Size]) -> Ground {
     match outlines[index].role {
       :territory => {}
       :garden(span) => spans.push(span)
-      :named_area(name) => ground.named_areas.push_unique(name)
-      :clearing(year) => ground.history.cleared.push_unique(year)
-      :regrowth(year) => ground.history.regrown.push_unique(year)
+      :named_area(name) => found.named_areas.push_unique(name)
+      :clearing(year) => found.reports.cleared.push_unique(year)
+      :regrowth(year) => found.reports.regrown.push_unique(year)
     }
   }
 
-  ground.garden_years = GardenYears(spans)
-  ground.named_areas.sort()
-  ground.history.cleared.sort()
-  ground.history.regrown.sort()
-  ground
+  found.garden_years = GardenYears(spans)
+  found.named_areas.sort()
+  found.reports.cleared.sort()
+  found.reports.regrown.sort()
+  found.outlines = covering
+  found
 }
 
-// The indexes of the outlines that cover some ground in the territory, and what they say of it.
-data Coverage { outlines: List<Size>, ground: Ground }
+// With every report, a clearing that's traced afresh in n years could make 2^n patches.
+fn Coverage.into_ground(take self) -> Ground {
+  claim result.garden_years == @garden_years and result.named_areas == @named_areas
+  claim every year: Year { result.history.category(year) == @reports.category(year) }
+
+  Ground {
+    history: @reports.without_repeats(),
+    garden_years: take @garden_years,
+    named_areas: take @named_areas,
+  }
+}
 
 spec fn is_covered_as(role: Role, outlines: [Outline], windings: Windings) -> Bool {
   any index, outline in outlines {
@@ -108,13 +123,13 @@ spec fn is_covered_as(role: Role, outlines: [Outline], windings: Windings) -> Bo
   }
 }
 
-// Each of the ground's years as a garden comes from one of these gardens, with all of that one's.
-pub spec fn Ground.has_whole_gardens(self, outlines: [Outline]) -> Bool {
+// Each of the years comes from one of these gardens, with all of that one's.
+pub spec fn are_whole_gardens(years: GardenYears, outlines: [Outline]) -> Bool {
   every year: Int {
-    if @garden_years.has(year) {
+    if years.has(year) {
       any outline in outlines {
         outline.role.is_garden_in(year) and every other: Int {
-          if outline.role.is_garden_in(other) { @garden_years.has(other) }
+          if outline.role.is_garden_in(other) { years.has(other) }
         }
       }
     }
@@ -130,20 +145,20 @@ fn coverage_of(ring_table: RingTable, windings: Windings) -> Coverage? {
   // It has the reports' years and the names of all the outlines that cover it, and of no others.
   claim if result is some(found) {
     every role: Role {
-      role is :garden(_) or found.ground.records(role) == is_covered_as(role, given, windings)
+      role is :garden(_) or found.records(role) == is_covered_as(role, given, windings)
     }
   }
 
   // It's a garden in just the years when some garden that covers it holds.
   claim if result is some(found) {
     every year: Int {
-      found.ground.garden_years.has(year) == any index, outline in given {
+      found.garden_years.has(year) == any index, outline in given {
         outline.role.is_garden_in(year) and cover.covers(given, index, windings)
       }
     }
   }
 
-  claim if result is some(found) { found.ground.has_whole_gardens(given) }
+  claim if result is some(found) { are_whole_gardens(found.garden_years, given) }
 
   claim if result is some(found) {
     every index: Size {
@@ -153,27 +168,22 @@ fn coverage_of(ring_table: RingTable, windings: Windings) -> Coverage? {
 
   covering = ring_table.covering_outlines(windings)
   if not covering.any(index => ring_table.outlines[index].role is :territory) { return none }
-  ground = ground_under(ring_table.outlines, covering)
-  Coverage { outlines: covering, ground }
+  Coverage(ring_table.outlines, covering)
 }
 
 // Visits each trapezoid in the territory.
-fn slice_territory<E>(outlines: [Outline], visit: fn(Trapezoid, Coverage) fails E) {
+pub fn each_trapezoid<E>(outlines: [Outline], visit: fn(Trapezoid, Coverage) fails E) {
   ring_table = RingTable(outlines)
   audit.checked_slice(ring_table.rings, (trapezoid, windings) => {
     if coverage_of(ring_table, windings) is some(coverage) { visit(trapezoid, coverage) }
   })
 }
 
-pub fn each_trapezoid<E>(outlines: [Outline], visit: fn(Trapezoid, Ground) fails E) {
-  slice_territory(outlines, (trapezoid, coverage) => visit(trapezoid, coverage.ground))
-}
-
 // Measures the territory from its boundary alone.
 pub fn territory_area(outlines: [Outline]) -> Area {
   var area = Area.zero()
   boundary = outlines.filter(outline => outline.role is :territory)
-  slice_territory(boundary, (trapezoid, _) => trapezoid.add_to(edit area))
+  each_trapezoid(boundary, (trapezoid, _) => trapezoid.add_to(edit area))
   area
 }
 
@@ -220,12 +230,9 @@ pub fn Overlay.new(outlines: [Outline]) -> Overlay {
   var survey = RingSurvey(ring_table)
   audit.checked_slice(ring_table.rings, (trapezoid, windings) => {
     survey.add(windings)  // Rings outside the territory count too.
-    var coverage = coverage_of(ring_table, windings) else return
+    coverage = coverage_of(ring_table, windings) else return
     for index in coverage.outlines { is_used[index] = true }
-
-    // Otherwise a clearing that's traced afresh in n years could make 2^n patches.
-    coverage.ground.history = coverage.ground.history.without_repeats()
-    add_to_patch(edit areas, coverage.ground, trapezoid)
+    add_to_patch(edit areas, coverage.into_ground(), trapezoid)
   })
 
   patches = areas.map((ground, area) => Patch { ground, area })

@@ -199,16 +199,16 @@ pub fn print_trapezoids<E>(outlines: [Outline], print: fn([u8]) fails E) {
   var formats = List.filled(6, csv.ColumnFormat.general)  // The coordinates come before the words.
   formats.grow_by(3, :words)
   var writer = csv.Writer.for_people(',', formats, line_ending: :lf)
-  overlay.each_trapezoid(outlines, (trapezoid, ground) => {
+  overlay.each_trapezoid(outlines, (trapezoid, coverage) => {
     sides = [trapezoid.left, trapezoid.right]
     for side in sides { writer.write_cell(side.fraction().text()) }
     for line in [trapezoid.bottom, trapezoid.top] {
       for side in sides { writer.write_cell(line.height_at(side).text()) }
     }
 
-    changes = ground.history.changes().map(((year, category)) => "{year} {category.name}")
-    writer.write_cell(account_label(ground.garden_years))
-    writer.write_cell(ground.named_areas.map(name => list_item(name)).join("; "))
+    changes = coverage.reports.changes().map(((year, category)) => "{year} {category.name}")
+    writer.write_cell(account_label(coverage.garden_years))
+    writer.write_cell(coverage.named_areas.map(name => list_item(name)).join("; "))
     writer.write_cell(changes.join("; "))
     writer.end_row()
     print(writer.take_text())

@@ -2,7 +2,7 @@
 import ./area { Area, Denominator }
 import ./history { Condition, Year }
 import ./ledger { Scope, area_where, patches_in, total_of }
-import ./overlay { Ground, Outline, Patch }
+import ./overlay { Ground, Outline, Patch, are_whole_gardens }
 
 pub table Column     | title: Str {
   carried_over       | "Carried over"
@@ -168,7 +168,8 @@ pub proof fn sources_add_up(row: Row, patches: [Patch]) {
 
 // No garden begins or ends between two rows, so the same ground is a garden all that while.
 proof fn nothing_shifts_between(ground: Ground, outlines: [Outline], years: [Year], at: Size) {
-  require ground.has_whole_gardens(outlines), are_end_years(years, outlines), at + 1 < years.size
+  require are_whole_gardens(ground.garden_years, outlines)
+  require are_end_years(years, outlines), at + 1 < years.size
   claim is_in(:carried_over, ground, years[at + 1])
     == (is_in(:in_use, ground, years[at]) and not is_in(:left_fallow, ground, years[at]))
 }
@@ -180,7 +181,7 @@ proof fn totals_carry_over(
   at: Size,
   d: Denominator,
 ) {
-  require every patch in patches { patch.ground.has_whole_gardens(outlines) }
+  require every patch in patches { are_whole_gardens(patch.ground.garden_years, outlines) }
   require are_end_years(years, outlines), at + 1 < years.size
   claim total_in(patches, years[at], :left_fallow, d)
       + total_in(patches, years[at + 1], :carried_over, d)
@@ -199,7 +200,7 @@ pub proof fn the_rest_is_carried_over(
   patches: [Patch],
   at: Size,
 ) {
-  require every patch in patches { patch.ground.has_whole_gardens(outlines) }
+  require every patch in patches { are_whole_gardens(patch.ground.garden_years, outlines) }
   require section.counts(patches), are_end_years(section.years(), outlines)
   require at + 1 < section.rows.size
 
