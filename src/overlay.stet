@@ -172,11 +172,21 @@ fn coverage_of(ring_table: RingTable, windings: Windings) -> Coverage? {
 }
 
 // Visits each trapezoid in the territory.
-pub fn each_trapezoid<E>(outlines: [Outline], visit: fn(Trapezoid, Coverage) fails E) {
-  ring_table = RingTable(outlines)
+// Visits each trapezoid in the territory. `survey` is shown the rings around each trapezoid, in the
+// territory or not.
+fn slice_territory<E>(
+  ring_table: RingTable,
+  survey: fn(Windings),
+  visit: fn(Trapezoid, take Coverage) fails E,
+) {
   audit.checked_slice(ring_table.rings, (trapezoid, windings) => {
-    if coverage_of(ring_table, windings) is some(coverage) { visit(trapezoid, coverage) }
+    survey(windings)
+    if take coverage_of(ring_table, windings) is some(coverage) { visit(trapezoid, coverage) }
   })
+}
+
+pub fn each_trapezoid<E>(outlines: [Outline], visit: fn(Trapezoid, Coverage) fails E) {
+  slice_territory(RingTable(outlines), _ => {}, (trapezoid, coverage) => visit(trapezoid, coverage))
 }
 
 // Measures the territory from its boundary alone.
@@ -205,6 +215,29 @@ fn add_to_patch(edit areas: Map<Ground, Area>, ground: Ground, trapezoid: Trapez
   trapezoid.add_to(edit area)
 }
 
+// The area of each patch so far, and whether each outline has covered any of them.
+type Tally { areas: Map<Ground, Area>, is_used: List<Bool> }
+
+fn Tally.new(outline_count: Size) -> Tally {
+  Tally { areas: Map(), is_used: List.filled(outline_count, false) }
+}
+
+fn Tally.add(edit self, trapezoid: Trapezoid, take coverage: Coverage) {
+  for index in coverage.outlines { @is_used[index] = true }
+  add_to_patch(edit @areas, coverage.into_ground(), trapezoid)
+}
+
+fn Tally.patches(self) -> List<Patch> { @areas.map((ground, area) => Patch { ground, area }) }
+
+fn Tally.unused_outlines(self) -> List<Size> {
+  var unused = List<Size>()
+  for index, is_used in @is_used {
+    if not is_used { unused.push(index) }
+  }
+
+  unused
+}
+
 // The sweep isn't proved, so make sure that it neither lost ground nor made any up.
 fn check_total(patches: [Patch], territory: Area) {
   claim area.total_value(patches.map(patch => patch.area)).equals(territory.value())
@@ -224,24 +257,15 @@ pub fn Overlay.new(outlines: [Outline]) -> Overlay {
   claim area.total_value(result.patches.map(patch => patch.area))
     .equals(territory_area(outlines).value())
 
-  var areas = Map<Ground, Area>()
-  var is_used = List.filled(outlines.size, false)
   ring_table = RingTable(outlines)
-  var survey = RingSurvey(ring_table)
-  audit.checked_slice(ring_table.rings, (trapezoid, windings) => {
-    survey.add(windings)  // Rings outside the territory count too.
-    coverage = coverage_of(ring_table, windings) else return
-    for index in coverage.outlines { is_used[index] = true }
-    add_to_patch(edit areas, coverage.into_ground(), trapezoid)
-  })
+  var survey = RingSurvey(ring_table), tally = Tally(outlines.size)
+  slice_territory(
+    ring_table,
+    windings => survey.add(windings),
+    (trapezoid, coverage) => tally.add(trapezoid, coverage),
+  )
 
-  patches = areas.map((ground, area) => Patch { ground, area })
+  patches = tally.patches()
   check_total(patches, territory_area(outlines))
-
-  var unused_outlines = List<Size>()
-  for index, used in is_used {
-    if not used { unused_outlines.push(index) }
-  }
-
-  Overlay { patches, unused_outlines, idle_ring: survey.first_idle() }
+  Overlay { patches, unused_outlines: tally.unused_outlines(), idle_ring: survey.first_idle() }
 }
