@@ -85,6 +85,8 @@ pub fn History.without_repeats(self) -> History {
       kept.cleared.has(other) == (@cleared[..at].has(other) and not @is_repeat(other, :cleared))
     }
 
+    // Keeps the first clearing, and any with regrowth reported since the one before. Either that
+    // regrowth made it a repeat clearing, or it's from this same year and has to be set aside.
     if at == 0 or @regrown.any(regrown => @cleared[at - 1] < regrown <= year) {
       kept.cleared.push(year)
     }
@@ -95,6 +97,9 @@ pub fn History.without_repeats(self) -> History {
       kept.regrown.has(other) == (@regrown[..at].has(other) and not @is_repeat(other, :regrowing))
     }
 
+    // Keeps the first regrowth, any that's set aside since nothing has been cleared yet, and any
+    // with a clearing reported in or after the year of the one before. Then either the ground lay
+    // cleared, so that this regrowth counts, or it's cleared this year too, so that it's set aside.
     if at == 0
         or @cleared.all(cleared => cleared > year)
         or @cleared.any(cleared => @regrown[at - 1] <= cleared <= year) {
