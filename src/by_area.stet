@@ -34,9 +34,7 @@ spec fn Page.counts(self, patches: [Patch]) -> Bool {
 fn Line.new(patches: [Patch], scope: Scope, year: Year, is_garden: Bool) -> Line {
   claim result.scope == scope and is_row_of(result.row, patches_in(patches, scope), year, is_garden)
 
-  included = patches.filter(patch => scope.includes(patch.ground))
-  prove identical(included[..], patches_in(patches, scope))
-  Line { scope, row: Row(included, is_garden, year) }
+  Line { scope, row: Row(scope.select(patches), is_garden, year) }
 }
 
 fn Table.new(patches: [Patch], scopes: [Scope], year: Year, is_garden: Bool) -> Table {

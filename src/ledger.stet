@@ -210,6 +210,12 @@ pub spec fn patches_in(patches: [Patch], scope: Scope) -> [Patch] {
   }
 }
 
+pub fn Scope.select(self, patches: [Patch]) -> List<Patch> {
+  claim identical(result[..], patches_in(patches, self))
+
+  patches.filter(patch => @includes(patch.ground))
+}
+
 // The section's figures are those of just the patches in its own scope, with the gardens apart.
 pub spec fn Section.counts(self, patches: [Patch]) -> Bool {
   included = patches_in(patches, @scope)
@@ -224,8 +230,7 @@ fn Section.new(patches: [Patch], scope: Scope, years: [Year], is_by_year: Bool) 
   claim result.gardens.years() == years and result.outside_gardens.years() == years
   claim result.gardens.is_by_year == is_by_year and result.outside_gardens.is_by_year == is_by_year
 
-  included = patches.filter(patch => scope.includes(patch.ground))
-  prove identical(included[..], patches_in(patches, scope))
+  included = scope.select(patches)
   outside_gardens = Account(included, years, is_by_year, is_garden: false)
   in_gardens = Account(included, years, is_by_year, is_garden: true)
 

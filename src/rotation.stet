@@ -104,8 +104,7 @@ spec fn Section.years(self) -> [Year] { @rows.map(row => row.year) }
 fn Section.new(patches: [Patch], scope: Scope, years: [Year]) -> Section {
   claim result.scope == scope and result.counts(patches) and result.years() == years
 
-  included = patches.filter(patch => scope.includes(patch.ground))
-  prove identical(included[..], patches_in(patches, scope))
+  included = scope.select(patches)
   Section {
     scope,
     area: area_where(included, _ => true),
