@@ -73,7 +73,7 @@ pub fn Page.new(outlines: [Outline], patches: [Patch], year: Year) -> Page {
 // A line has exactly the figures of the ledger's row for its section, year and account, and the
 // total has the whole territory's.
 pub proof fn figures_are_the_ledgers(
-  account: Table,
+  table: Table,
   section: Section,
   patches: [Patch],
   is_garden: Bool,
@@ -83,15 +83,15 @@ pub proof fn figures_are_the_ledgers(
 ) {
   spec rows = if is_garden { section.gardens.rows } else { section.outside_gardens.rows }
 
-  require section.counts(patches), at < rows.size, account.counts(patches, rows[at].year, is_garden)
+  require section.counts(patches), at < rows.size, table.counts(patches, rows[at].year, is_garden)
 
   spec figure = rows[at].areas[Int(category)].numerator(d)
-  claim every line in account.lines {
+  claim every line in table.lines {
     if line.scope == section.scope { line.row.areas[Int(category)].numerator(d) == figure }
   }
 
   claim if section.scope == :whole_territory {
-    account.total.areas[Int(category)].numerator(d) == figure
+    table.total.areas[Int(category)].numerator(d) == figure
   }
 }
 
@@ -108,36 +108,36 @@ pub proof fn totals_add_up(page: Page, patches: [Patch], d: Denominator) {
 
 // If each patch is in just one line, a total is the sum of the figures above it.
 pub proof fn separate_lines_add_up(
-  account: Table,
+  table: Table,
   patches: [Patch],
   year: Year,
   is_garden: Bool,
   category: Category,
   d: Denominator,
 ) {
-  require account.counts(patches, year, is_garden)
+  require table.counts(patches, year, is_garden)
   require every patch in patches {
-    account.lines.count(line => line.scope.includes(patch.ground)) == 1
+    table.lines.count(line => line.scope.includes(patch.ground)) == 1
   }
 
-  claim account.lines.sum(line => line.row.areas[Int(category)].numerator(d))
-    == account.total.areas[Int(category)].numerator(d)
+  claim table.lines.sum(line => line.row.areas[Int(category)].numerator(d))
+    == table.total.areas[Int(category)].numerator(d)
 
   counted = counted_in(patches, year, is_garden, category)
-  prove every line in account.lines {
+  prove every line in table.lines {
     line.row.areas[Int(category)].numerator(d) == counted.sum(patch => line.share_of(patch, d))
   } by {
     figure_is_sum_of_shares(line, patches, year, is_garden, category, d)
   }
 
   prove every patch in counted {
-    account.lines.sum(line => line.share_of(patch, d)) == patch.area.numerator(d)
+    table.lines.sum(line => line.share_of(patch, d)) == patch.area.numerator(d)
   } by {
-    counts_in_each_of_its_lines(patch, account.lines, d)
+    counts_in_each_of_its_lines(patch, table.lines, d)
   }
 
   sum_by_rows_or_columns(
-    account.lines,
+    table.lines,
     counted,
     (line, patch) => line.share_of(patch, d),
     line => line.row.areas[Int(category)].numerator(d),

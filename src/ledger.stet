@@ -17,7 +17,8 @@ pub fn Scope.includes(self, ground: Ground) -> Bool {
 // `areas` has one for each category, in the order of `Category.all`.
 pub data Row { year: Year, areas: List<Area> } where areas.size == Category.all.size
 
-pub type Account {
+// One account's figures.
+pub type Table {
   pub readonly area: Area,        // All the ground that's in it in any year, reported or not.
   pub readonly is_by_year: Bool,  // Whether any garden has years, so that ground may come and go.
   pub readonly rows: List<Row>,
@@ -30,8 +31,8 @@ pub type Account {
 pub type Section {
   pub readonly scope: Scope,
   pub readonly area: Area,
-  pub readonly outside_gardens: Account,
-  pub readonly gardens: Account,
+  pub readonly outside_gardens: Table,
+  pub readonly gardens: Table,
 }
   // In every year, the two accounts add up to the section's area.
   claim @gardens.rows.size == @outside_gardens.rows.size and every at, row in @gardens.rows {
@@ -167,7 +168,7 @@ proof fn settled_patches_share_out(patches: [Patch], d: Denominator) {
   if patches.size > 0 { settled_patches_share_out(patches[..patches.size - 1], d) }
 }
 
-fn Account.new(patches: [Patch], years: [Year], is_by_year: Bool, is_garden: Bool) -> Account {
+fn Table.new(patches: [Patch], years: [Year], is_by_year: Bool, is_garden: Bool) -> Table {
   proved require is_by_year or are_settled(patches)
   claim result.years() == years and result.is_by_year == is_by_year
   claim result.counts(patches, is_garden)
@@ -185,17 +186,17 @@ fn Account.new(patches: [Patch], years: [Year], is_by_year: Bool, is_garden: Boo
     held_in_is_among_ever_held(patches, is_garden, year)
   }
 
-  Account {
+  Table {
     area: area_where(held, _ => true),
     is_by_year,
     rows: years.map(year => Row(held, is_garden, year)),
   }
 }
 
-spec fn Account.years(self) -> [Year] { @rows.map(row => row.year) }
+spec fn Table.years(self) -> [Year] { @rows.map(row => row.year) }
 
 // Each row is that of just the patches that are in the account that year.
-spec fn Account.counts(self, patches: [Patch], is_garden: Bool) -> Bool {
+spec fn Table.counts(self, patches: [Patch], is_garden: Bool) -> Bool {
   (every d: Denominator {
     @area.numerator(d) == total_of(ever_held(patches, is_garden), d)
   }) and every row in @rows { row.counts(held_in(patches, is_garden, row.year)) }
@@ -231,8 +232,8 @@ fn Section.new(patches: [Patch], scope: Scope, years: [Year], is_by_year: Bool) 
   claim result.gardens.is_by_year == is_by_year and result.outside_gardens.is_by_year == is_by_year
 
   included = scope.select(patches)
-  outside_gardens = Account(included, years, is_by_year, is_garden: false)
-  in_gardens = Account(included, years, is_by_year, is_garden: true)
+  outside_gardens = Table(included, years, is_by_year, is_garden: false)
+  in_gardens = Table(included, years, is_by_year, is_garden: true)
 
   // Most ground has been added up already, which leaves just what's always a garden.
   var total = copy outside_gardens.area

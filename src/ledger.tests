@@ -53,11 +53,11 @@ fn model_is_garden(marks: [Mark], year: Int) -> Bool {
   })
 }
 
-fn expect_account(account: Account, squares: [List<Mark>], is_garden: Bool) {
+fn expect_account(table: Table, squares: [List<Mark>], is_garden: Bool) {
   years = List.filled_by(7, at => 2019 + at)
   ever = squares.count(marks => years.any(year => model_is_garden(marks, year) == is_garden))
-  expect "{account.area.exact()}" == "{ever}"
-  for row in account.rows {
+  expect "{table.area.exact()}" == "{ever}"
+  for row in table.rows {
     held = squares.filter(marks => model_is_garden(marks, row.year) == is_garden)
     expect "{row.area().exact()}" == "{held.size}"
     for at, category in Category.all {

@@ -5,7 +5,7 @@ import ./area { Area, Denominator }
 import ./by_area
 import ./gardens { GardenYears }
 import ./history { Category }
-import ./ledger { Account, Scope, Section, SetAside }
+import ./ledger { Scope, Section, SetAside, Table }
 import ./overlay { Outline }
 import ./rotation { Column }
 
@@ -40,38 +40,38 @@ fn banner(scope: Scope, area: Area, unit: Unit) -> Text {
   "== {title(scope)} ({unit.quantity(area)}) ==\n"
 }
 
-fn total_over_years(account: Account, category: Category) -> Area {
+fn total_over_years(table: Table, category: Category) -> Area {
   claim every d: Denominator {
-    result.numerator(d) == account.rows.sum(row => row.areas[Int(category)].numerator(d))
+    result.numerator(d) == table.rows.sum(row => row.areas[Int(category)].numerator(d))
   }
 
   var total = Area.zero()
-  for row in account.rows { total.add(row.areas[Int(category)]) }
+  for row in table.rows { total.add(row.areas[Int(category)]) }
   total
 }
 
 // Only changes are added up, since the other categories hold the same ground year after year.
-fn totals(account: Account) -> List<Area> {
+fn totals(table: Table) -> List<Area> {
   changes = Category.all.filter(category => category.is_change)
-  changes.map(category => total_over_years(account, category))
+  changes.map(category => total_over_years(table, category))
 }
 
-fn account_table(heading: Str, account: Account, unit: Unit) -> Text {
-  if account.area.is_zero() { return "{heading}: none\n" }
-  size = if account.is_by_year { "area by year" } else { unit.quantity(account.area) }
+fn account_table(heading: Str, table: Table, unit: Unit) -> Text {
+  if table.area.is_zero() { return "{heading}: none\n" }
+  size = if table.is_by_year { "area by year" } else { unit.quantity(table.area) }
   caption = "{heading}: {size}\n"
-  if account.rows.is_empty() { return caption + "No clearing or regrowth was reported.\n" }
+  if table.rows.is_empty() { return caption + "No clearing or regrowth was reported.\n" }
 
   var titles = Category.all.map(category => "{category.title}")
-  if account.is_by_year { titles.push("Area") }
+  if table.is_by_year { titles.push("Area") }
   var lines: List<List<Text>> = [labeled("Year", titles)]
-  for row in account.rows {
+  for row in table.rows {
     var figures = unit.figures(row.areas)
-    if account.is_by_year { figures.push(unit.figure(row.area())) }
+    if table.is_by_year { figures.push(unit.figure(row.area())) }
     lines.push(labeled("{row.year}", figures))
   }
 
-  lines.push(labeled("Total", unit.figures(totals(account))))
+  lines.push(labeled("Total", unit.figures(totals(table))))
   caption + unicode.format_table(lines, [Align.left] + titles.map(_ => Align.right))
 }
 
@@ -88,10 +88,10 @@ pub fn tables(sections: [Section], unit: Unit) -> Text {
   blocks.join("\n")
 }
 
-fn write_account(edit writer: csv.Writer, scope: Scope, label: Text, account: Account, unit: Unit) {
+fn write_account(edit writer: csv.Writer, scope: Scope, label: Text, table: Table, unit: Unit) {
   // An exact figure is slow to work out, so one that's the same in every row is reused.
-  fixed_total: Text? = if account.is_by_year { none } else { unit.figure(account.area) }
-  for row in account.rows {
+  fixed_total: Text? = if table.is_by_year { none } else { unit.figure(table.area) }
+  for row in table.rows {
     total = fixed_total else unit.figure(row.area())
     labels: List<Text> = [scope_kind(scope), scope_name(scope), label, "{row.year}"]
     writer.write_row(labels + unit.figures(row.areas) + [total])
@@ -160,13 +160,13 @@ pub fn rotation_spreadsheet(sections: [rotation.Section], unit: Unit) -> Text {
   "{byte_order_mark}{writer.take_text()}"
 }
 
-fn by_area_table(heading: Str, account: by_area.Table, unit: Unit) -> Text {
+fn by_area_table(heading: Str, table: by_area.Table, unit: Unit) -> Text {
   var lines: List<List<Text>> = [labeled("Where", Category.all.map(category => "{category.title}"))]
-  for line in account.lines {
+  for line in table.lines {
     lines.push(labeled(title(line.scope), unit.figures(line.row.areas)))
   }
 
-  lines.push(labeled("Total", unit.figures(account.total.areas)))
+  lines.push(labeled("Total", unit.figures(table.total.areas)))
   "{heading}\n" + unicode.format_table(lines, [Align.left] + Category.all.map(_ => Align.right))
 }
 
