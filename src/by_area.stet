@@ -1,5 +1,6 @@
 // Puts the named areas side by side, with the ledger's rows for one year.
 import ./area { Denominator }
+import ./gardens { Account }
 import ./history { Category, Year }
 import ./ledger { Row, Scope, Section, held_in, patches_in, total_in, total_of }
 import ./overlay { Outline, Patch }
@@ -14,36 +15,36 @@ pub data Page { year: Year, outside_gardens: Table, gardens: Table }
 pub type Refusal = no_named_area | no_report
 
 // The row is that of just the patches that are in the account that year, each once.
-spec fn is_row_of(row: Row, patches: [Patch], year: Year, is_garden: Bool) -> Bool {
-  row.year == year and row.counts(held_in(patches, is_garden, year))
+spec fn is_row_of(row: Row, patches: [Patch], year: Year, account: Account) -> Bool {
+  row.year == year and row.counts(held_in(patches, account, year))
 }
 
-spec fn Table.counts(self, patches: [Patch], year: Year, is_garden: Bool) -> Bool {
-  is_row_of(@total, patches, year, is_garden) and every line in @lines {
-    is_row_of(line.row, patches_in(patches, line.scope), year, is_garden)
+spec fn Table.counts(self, patches: [Patch], year: Year, account: Account) -> Bool {
+  is_row_of(@total, patches, year, account) and every line in @lines {
+    is_row_of(line.row, patches_in(patches, line.scope), year, account)
   }
 }
 
 spec fn Table.scopes(self) -> [Scope] { @lines.map(line => line.scope) }
 
 spec fn Page.counts(self, patches: [Patch]) -> Bool {
-  @outside_gardens.counts(patches, @year, is_garden: false)
-    and @gardens.counts(patches, @year, is_garden: true)
+  @outside_gardens.counts(patches, @year, :outside_gardens)
+    and @gardens.counts(patches, @year, :gardens)
 }
 
-fn Line.new(patches: [Patch], scope: Scope, year: Year, is_garden: Bool) -> Line {
-  claim result.scope == scope and is_row_of(result.row, patches_in(patches, scope), year, is_garden)
+fn Line.new(patches: [Patch], scope: Scope, year: Year, account: Account) -> Line {
+  claim result.scope == scope and is_row_of(result.row, patches_in(patches, scope), year, account)
 
-  Line { scope, row: Row(scope.select(patches), is_garden, year) }
+  Line { scope, row: Row(scope.select(patches), account, year) }
 }
 
-fn Table.new(patches: [Patch], scopes: [Scope], year: Year, is_garden: Bool) -> Table {
-  claim result.scopes() == scopes and result.counts(patches, year, is_garden)
+fn Table.new(patches: [Patch], scopes: [Scope], year: Year, account: Account) -> Table {
+  claim result.scopes() == scopes and result.counts(patches, year, account)
 
-  lines = scopes.map(scope => Line(patches, scope, year, is_garden))
+  lines = scopes.map(scope => Line(patches, scope, year, account))
 
   // Every patch is in some line. Adding up the lines would count it twice where two areas overlap.
-  Table { lines, total: Row(patches, is_garden, year) }
+  Table { lines, total: Row(patches, account, year) }
 }
 
 pub fn Page.new(outlines: [Outline], patches: [Patch], year: Year) -> Page {
@@ -65,8 +66,8 @@ pub fn Page.new(outlines: [Outline], patches: [Patch], year: Year) -> Page {
   if not ledger.years_of(outlines).has(year) { fail Refusal.no_report }
   Page {
     year,
-    outside_gardens: Table(patches, scopes, year, is_garden: false),
-    gardens: Table(patches, scopes, year, is_garden: true),
+    outside_gardens: Table(patches, scopes, year, :outside_gardens),
+    gardens: Table(patches, scopes, year, :gardens),
   }
 }
 
@@ -76,14 +77,14 @@ pub proof fn figures_are_the_ledgers(
   table: Table,
   section: Section,
   patches: [Patch],
-  is_garden: Bool,
+  account: Account,
   at: Size,
   category: Category,
   d: Denominator,
 ) {
-  spec rows = if is_garden { section.gardens.rows } else { section.outside_gardens.rows }
+  spec rows = section.table(account).rows
 
-  require section.counts(patches), at < rows.size, table.counts(patches, rows[at].year, is_garden)
+  require section.counts(patches), at < rows.size, table.counts(patches, rows[at].year, account)
 
   spec figure = rows[at].areas[Int(category)].numerator(d)
   claim every line in table.lines {
@@ -100,10 +101,11 @@ pub proof fn totals_add_up(page: Page, patches: [Patch], d: Denominator) {
   require page.counts(patches)
   claim page.outside_gardens.total.total(d) + page.gardens.total.total(d) == total_of(patches, d)
 
-  ledger.categories_share_out(held_in(patches, false, page.year), page.year, d)
-  ledger.categories_share_out(held_in(patches, true, page.year), page.year, d)
-  prove page.outside_gardens.total.total(d) == total_of(held_in(patches, false, page.year), d)
-  prove page.gardens.total.total(d) == total_of(held_in(patches, true, page.year), d)
+  ledger.categories_share_out(held_in(patches, :outside_gardens, page.year), page.year, d)
+  ledger.categories_share_out(held_in(patches, :gardens, page.year), page.year, d)
+  prove page.outside_gardens.total.total(d)
+    == total_of(held_in(patches, :outside_gardens, page.year), d)
+  prove page.gardens.total.total(d) == total_of(held_in(patches, :gardens, page.year), d)
 }
 
 // If each patch is in just one line, a total is the sum of the figures above it.
@@ -111,11 +113,11 @@ pub proof fn separate_lines_add_up(
   table: Table,
   patches: [Patch],
   year: Year,
-  is_garden: Bool,
+  account: Account,
   category: Category,
   d: Denominator,
 ) {
-  require table.counts(patches, year, is_garden)
+  require table.counts(patches, year, account)
   require every patch in patches {
     table.lines.count(line => line.scope.includes(patch.ground)) == 1
   }
@@ -123,11 +125,11 @@ pub proof fn separate_lines_add_up(
   claim table.lines.sum(line => line.row.areas[Int(category)].numerator(d))
     == table.total.areas[Int(category)].numerator(d)
 
-  counted = counted_in(patches, year, is_garden, category)
+  counted = counted_in(patches, year, account, category)
   prove every line in table.lines {
     line.row.areas[Int(category)].numerator(d) == counted.sum(patch => line.share_of(patch, d))
   } by {
-    figure_is_sum_of_shares(line, patches, year, is_garden, category, d)
+    figure_is_sum_of_shares(line, patches, year, account, category, d)
   }
 
   prove every patch in counted {
@@ -145,8 +147,8 @@ pub proof fn separate_lines_add_up(
   )
 }
 
-spec fn counted_in(patches: [Patch], year: Year, is_garden: Bool, category: Category) -> [Patch] {
-  held_in(patches, is_garden, year).filter(patch => patch.ground.history.category(year) == category)
+spec fn counted_in(patches: [Patch], year: Year, account: Account, category: Category) -> [Patch] {
+  held_in(patches, account, year).filter(patch => patch.ground.history.category(year) == category)
 }
 
 spec fn Line.share_of(self, patch: Patch, d: Denominator) -> Int {
@@ -166,14 +168,14 @@ proof fn figure_is_sum_of_shares(
   line: Line,
   patches: [Patch],
   year: Year,
-  is_garden: Bool,
+  account: Account,
   category: Category,
   d: Denominator,
 ) {
-  claim total_in(held_in(patches_in(patches, line.scope), is_garden, year), year, category, d)
-    == counted_in(patches, year, is_garden, category).sum(patch => line.share_of(patch, d))
+  claim total_in(held_in(patches_in(patches, line.scope), account, year), year, category, d)
+    == counted_in(patches, year, account, category).sum(patch => line.share_of(patch, d))
 
   if patches.size > 0 {
-    figure_is_sum_of_shares(line, patches[..patches.size - 1], year, is_garden, category, d)
+    figure_is_sum_of_shares(line, patches[..patches.size - 1], year, account, category, d)
   }
 }

@@ -1,5 +1,11 @@
-// The years in which some ground is a garden.
+// The years in which some ground is a garden, and the account that this puts it in.
 import ./history { Year }
+
+// In any year, ground is in exactly one account. A case's name is its label in CSV.
+pub table Account | title: Str {
+  outside_gardens | "Outside gardens"
+  gardens         | "Community gardens"
+}
 
 // The years from the first through the last. An end that's none is open.
 pub data Span { first: Year? = none, last: Year? = none } where is_in_order(first, last)
@@ -81,6 +87,10 @@ fn later_end(a: Year?, b: Year?) -> Year? { max(try a, try b) }
 
 pub fn GardenYears.has(self, year: Int) -> Bool { @spans.any(span => span.has(year)) }
 
+pub fn GardenYears.account_in(self, year: Int) -> Account {
+  if @has(year) { :gardens } else { :outside_gardens }
+}
+
 pub fn GardenYears.has_any_before(self, year: Year) -> Bool {
   claim result == any earlier: Int { earlier < year and @has(earlier) }
 
@@ -90,21 +100,38 @@ pub fn GardenYears.has_any_before(self, year: Year) -> Bool {
   @spans.first() is some(span) and span.start_order() < year
 }
 
-// Whether the ground is a garden in some year, or with `false`, whether it isn't in some year.
-pub fn GardenYears.is_ever(self, is_garden: Bool) -> Bool {
-  claim result == any year: Int { @has(year) == is_garden }
+pub fn GardenYears.is_never(self) -> Bool {
+  claim result == every year: Int { not @has(year) }
 
-  // The years at the first span's ends, and just beyond them, settle it.
+  // A year at either end of the first span settles it.
+  prove if @spans.first() is some(span) { @has(span.first else span.last else 2000) }
+
+  @spans.is_empty()
+}
+
+pub fn GardenYears.is_always(self) -> Bool {
+  claim result == every year: Int { @has(year) }
+
+  // The years just beyond the first span's ends settle it.
   prove if @spans.first() is some(span) {
-    @has(span.first else span.last else 2000)
-      and (if span.first is some(first) { not @has(first - 1) } else { true })
+    (if span.first is some(first) { not @has(first - 1) } else { true })
       and (if span.last is some(last) { not @has(last + 1) } else { true })
   } else {
     not @has(2000)
   }
 
-  if is_garden { not @spans.is_empty() } else { @spans.first() != Span {} }
+  @spans.first() == Span {}
 }
 
 // Whether the ground is a garden in only some years.
-pub fn GardenYears.is_shifting(self) -> Bool { @is_ever(true) and @is_ever(false) }
+pub fn GardenYears.is_shifting(self) -> Bool { not @is_never() and not @is_always() }
+
+// Whether the ground is in this account in some year.
+pub fn Account.ever_holds(self, years: GardenYears) -> Bool {
+  claim result == any year: Int { years.has(year) == (self == :gardens) }
+
+  match self {
+    :outside_gardens => not years.is_always()
+    :gardens => not years.is_never()
+  }
+}

@@ -15,10 +15,10 @@ test "spans are put in order, and joined unless a year lies between them" {
 }
 
 test "ground is always a garden only if both ends are open and no year is missed" {
-  expect not GardenYears([span(2020, none), span(none, 2019)]).is_ever(is_garden: false)
+  expect GardenYears([span(2020, none), span(none, 2019)]).is_always()
   expect GardenYears([span(2021, none), span(none, 2019)]).is_shifting()
   expect GardenYears([span(1000, 9999)]).is_shifting()
-  expect not GardenYears([]).is_ever(is_garden: true)
+  expect GardenYears([]).is_never()
 }
 
 type Recent = Year where 2020 <= it <= 2029

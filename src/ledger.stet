@@ -1,6 +1,6 @@
 // Adds up patches by year, category and named area, with the gardens in accounts of their own.
 import ./area { Area, Denominator }
-import ./gardens { Span }
+import ./gardens { Account, Span }
 import ./history { Category, Year }
 import ./overlay { Ground, Outline, Patch }
 
@@ -43,6 +43,13 @@ pub type Section {
   claim @gardens.is_by_year or every d: Denominator {
     @outside_gardens.area.numerator(d) + @gardens.area.numerator(d) == @area.numerator(d)
   }
+
+pub fn Section.table(self, account: Account) -> read Table {
+  match account {
+    :outside_gardens => @outside_gardens
+    :gardens => @gardens
+  }
+}
 
 pub fn area_where(patches: [Patch], counts: pure fn(Ground) -> Bool) -> Area {
   claim every d: Denominator {
@@ -103,44 +110,45 @@ fn area_in(patches: [Patch], year: Year, category: Category) -> Area {
   area_where(patches, ground => ground.history.category(year) == category)
 }
 
-// The patches that are gardens in that year, or else those that aren't.
-pub spec fn held_in(patches: [Patch], is_garden: Bool, year: Int) -> [Patch] {
-  patches.filter(patch => patch.ground.garden_years.has(year) == is_garden)
+// The patches that are in the account that year. This doesn't call `account_in`, so that a slip
+// there breaks a claim.
+pub spec fn held_in(patches: [Patch], account: Account, year: Int) -> [Patch] {
+  patches.filter(patch => patch.ground.garden_years.has(year) == (account == :gardens))
 }
 
 // The same, but in any year at all.
-spec fn ever_held(patches: [Patch], is_garden: Bool) -> [Patch] {
-  patches.filter(patch => patch.ground.garden_years.is_ever(is_garden))
+spec fn ever_held(patches: [Patch], account: Account) -> [Patch] {
+  patches.filter(patch => account.ever_holds(patch.ground.garden_years))
 }
 
-proof fn held_in_is_among_ever_held(patches: [Patch], is_garden: Bool, year: Year) {
+proof fn held_in_is_among_ever_held(patches: [Patch], account: Account, year: Year) {
   claim identical(
-    held_in(ever_held(patches, is_garden), is_garden, year),
-    held_in(patches, is_garden, year),
+    held_in(ever_held(patches, account), account, year),
+    held_in(patches, account, year),
   )
 
   if patches.size > 0 {
-    held_in_is_among_ever_held(patches[..patches.size - 1], is_garden, year)
+    held_in_is_among_ever_held(patches[..patches.size - 1], account, year)
   }
 }
 
 proof fn accounts_share_out(patches: [Patch], year: Year, category: Category, d: Denominator) {
-  claim total_in(held_in(patches, true, year), year, category, d)
-      + total_in(held_in(patches, false, year), year, category, d)
+  claim total_in(held_in(patches, :gardens, year), year, category, d)
+      + total_in(held_in(patches, :outside_gardens, year), year, category, d)
     == total_in(patches, year, category, d)
 }
 
 // The patches aren't filtered by year first, since that would copy them for each row.
-pub fn Row.new(patches: [Patch], is_garden: Bool, year: Year) -> Row {
-  claim result.year == year and result.counts(held_in(patches, is_garden, year))
+pub fn Row.new(patches: [Patch], account: Account, year: Year) -> Row {
+  claim result.year == year and result.counts(held_in(patches, account, year))
   claim every d: Denominator {
-    result.total(d) == total_of(held_in(patches, is_garden, year), d)
+    result.total(d) == total_of(held_in(patches, account, year), d)
   } by {
-    categories_share_out(held_in(patches, is_garden, year), year, d)
+    categories_share_out(held_in(patches, account, year), year, d)
   }
 
   areas = Category.all.map(category => area_where(patches, ground => {
-    ground.garden_years.has(year) == is_garden and ground.history.category(year) == category
+    ground.garden_years.account_in(year) == account and ground.history.category(year) == category
   }))
 
   Row { year, areas }
@@ -162,44 +170,45 @@ fn are_settled(patches: [Patch]) -> Bool {
 
 proof fn settled_patches_share_out(patches: [Patch], d: Denominator) {
   require every patch in patches { not patch.ground.garden_years.is_shifting() }
-  claim total_of(ever_held(patches, true), d) + total_of(ever_held(patches, false), d)
+  claim total_of(ever_held(patches, :gardens), d)
+      + total_of(ever_held(patches, :outside_gardens), d)
     == total_of(patches, d)
 
   if patches.size > 0 { settled_patches_share_out(patches[..patches.size - 1], d) }
 }
 
-fn Table.new(patches: [Patch], years: [Year], is_by_year: Bool, is_garden: Bool) -> Table {
+fn Table.new(patches: [Patch], years: [Year], is_by_year: Bool, account: Account) -> Table {
   proved require is_by_year or are_settled(patches)
   claim result.years() == years and result.is_by_year == is_by_year
-  claim result.counts(patches, is_garden)
+  claim result.counts(patches, account)
   claim every at, row in result.rows {
     every d: Denominator {
-      row.total(d) == total_of(held_in(patches, is_garden, years[at]), d)
+      row.total(d) == total_of(held_in(patches, account, years[at]), d)
     }
   }
 
-  held = patches.filter(patch => patch.ground.garden_years.is_ever(is_garden))
-  prove identical(held[..], ever_held(patches, is_garden))
+  held = patches.filter(patch => account.ever_holds(patch.ground.garden_years))
+  prove identical(held[..], ever_held(patches, account))
   prove every year in years {
-    identical(held_in(held, is_garden, year), held_in(patches, is_garden, year))
+    identical(held_in(held, account, year), held_in(patches, account, year))
   } by {
-    held_in_is_among_ever_held(patches, is_garden, year)
+    held_in_is_among_ever_held(patches, account, year)
   }
 
   Table {
     area: area_where(held, _ => true),
     is_by_year,
-    rows: years.map(year => Row(held, is_garden, year)),
+    rows: years.map(year => Row(held, account, year)),
   }
 }
 
 spec fn Table.years(self) -> [Year] { @rows.map(row => row.year) }
 
 // Each row is that of just the patches that are in the account that year.
-spec fn Table.counts(self, patches: [Patch], is_garden: Bool) -> Bool {
+spec fn Table.counts(self, patches: [Patch], account: Account) -> Bool {
   (every d: Denominator {
-    @area.numerator(d) == total_of(ever_held(patches, is_garden), d)
-  }) and every row in @rows { row.counts(held_in(patches, is_garden, row.year)) }
+    @area.numerator(d) == total_of(ever_held(patches, account), d)
+  }) and every row in @rows { row.counts(held_in(patches, account, row.year)) }
 }
 
 // This doesn't call `Scope.includes`, so that a slip there breaks a claim.
@@ -221,8 +230,8 @@ pub fn Scope.select(self, patches: [Patch]) -> List<Patch> {
 pub spec fn Section.counts(self, patches: [Patch]) -> Bool {
   included = patches_in(patches, @scope)
   (every d: Denominator { @area.numerator(d) == total_of(included, d) })
-    and @gardens.counts(included, is_garden: true)
-    and @outside_gardens.counts(included, is_garden: false)
+    and @gardens.counts(included, :gardens)
+    and @outside_gardens.counts(included, :outside_gardens)
 }
 
 fn Section.new(patches: [Patch], scope: Scope, years: [Year], is_by_year: Bool) -> Section {
@@ -232,16 +241,17 @@ fn Section.new(patches: [Patch], scope: Scope, years: [Year], is_by_year: Bool) 
   claim result.gardens.is_by_year == is_by_year and result.outside_gardens.is_by_year == is_by_year
 
   included = scope.select(patches)
-  outside_gardens = Table(included, years, is_by_year, is_garden: false)
-  in_gardens = Table(included, years, is_by_year, is_garden: true)
+  outside_gardens = Table(included, years, is_by_year, :outside_gardens)
+  in_gardens = Table(included, years, is_by_year, :gardens)
 
   // Most ground has been added up already, which leaves just what's always a garden.
   var total = copy outside_gardens.area
-  total.add(area_where(included, ground => not ground.garden_years.is_ever(is_garden: false)))
+  total.add(area_where(included, ground => ground.garden_years.is_always()))
   prove every d: Denominator { total.numerator(d) == total_of(included, d) }
   prove every year in years {
     every d: Denominator {
-      total_of(held_in(included, true, year), d) + total_of(held_in(included, false, year), d)
+      total_of(held_in(included, :gardens, year), d)
+          + total_of(held_in(included, :outside_gardens, year), d)
         == total_of(included, d)
     }
   }

@@ -53,7 +53,8 @@ fn model_is_garden(marks: [Mark], year: Int) -> Bool {
   })
 }
 
-fn expect_account(table: Table, squares: [List<Mark>], is_garden: Bool) {
+fn expect_account(table: Table, squares: [List<Mark>], account: Account) {
+  is_garden = account == :gardens
   years = List.filled_by(7, at => 2019 + at)
   ever = squares.count(marks => years.any(year => model_is_garden(marks, year) == is_garden))
   expect "{table.area.exact()}" == "{ever}"
@@ -86,8 +87,8 @@ fn expect_model(territory: Rectangle, marked: [(Mark, Rectangle)]) {
     })
 
     expect "{section.area.exact()}" == "{included.size}"
-    expect_account(section.gardens, included, is_garden: true)
-    expect_account(section.outside_gardens, included, is_garden: false)
+    expect_account(section.gardens, included, :gardens)
+    expect_account(section.outside_gardens, included, :outside_gardens)
   }
 }
 

@@ -189,7 +189,7 @@ fn account_label(years: GardenYears) -> Text {
     return "gardens " + years.spans.map(span => "{span}").join(" ")
   }
 
-  if years.is_ever(is_garden: true) { "gardens" } else { "outside_gardens" }
+  if years.is_always() { "gardens" } else { "outside_gardens" }
 }
 
 // Writes CSV, with a row for each trapezoid. There may be millions, so they're printed one by one.
