@@ -14,6 +14,13 @@ pub data Page { year: Year, outside_gardens: Table, gardens: Table }
 
 pub type Refusal = no_named_area | no_report
 
+pub fn Page.table(self, account: Account) -> read Table {
+  match account {
+    :outside_gardens => @outside_gardens
+    :gardens => @gardens
+  }
+}
+
 // The row is that of just the patches that are in the account that year, each once.
 spec fn is_row_of(row: Row, patches: [Patch], year: Year, account: Account) -> Bool {
   row.year == year and row.counts(held_in(patches, account, year))

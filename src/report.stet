@@ -1,9 +1,10 @@
-// Writes the ledger out.
+// Writes all that a run prints about its map: the ledger and the rotation as tables or CSV, one
+// year's page by area, the trapezoids, and the warnings about regrowth that's set aside.
 import csv
 import unicode { Align }
 import ./area { Area, Denominator }
 import ./by_area
-import ./gardens { GardenYears }
+import ./gardens { Account, GardenYears }
 import ./history { Category }
 import ./ledger { Scope, Section, SetAside, Table }
 import ./overlay { Outline }
@@ -36,9 +37,24 @@ fn title(scope: Scope) -> Text {
   }
 }
 
-fn banner(scope: Scope, area: Area, unit: Unit) -> Text {
-  "== {title(scope)} ({unit.quantity(area)}) ==\n"
+fn labeled(label: Text, cells: [Text]) -> List<Text> { [label] + cells }
+
+// Each line is a label, which goes on the left, and then figures. A line may stop short.
+fn lay_out(label_title: Text, titles: [Text], take lines: List<List<Text>>) -> Text {
+  lines.insert(0, labeled(label_title, titles))
+  unicode.format_table(lines, [Align.left] + titles.map(_ => Align.right))
 }
+
+// Every block ends its last line, so this leaves an empty one between them.
+fn spaced(blocks: [Text]) -> Text { blocks.join("\n") }
+
+fn under_banner(banner: Str, blocks: [Text]) -> Text { "== {banner} ==\n\n{spaced(blocks)}" }
+
+fn section_text(scope: Scope, area: Area, unit: Unit, blocks: [Text]) -> Text {
+  under_banner("{title(scope)} ({unit.quantity(area)})", blocks)
+}
+
+fn category_titles() -> List<Text> { Category.all.map(category => "{category.title}") }
 
 fn total_over_years(table: Table, category: Category) -> Area {
   claim every d: Denominator {
@@ -56,44 +72,39 @@ fn totals(table: Table) -> List<Area> {
   changes.map(category => total_over_years(table, category))
 }
 
-fn account_table(heading: Str, table: Table, unit: Unit) -> Text {
-  if table.area.is_zero() { return "{heading}: none\n" }
+fn account_table(account: Account, table: Table, unit: Unit) -> Text {
+  if table.area.is_zero() { return "{account.title}: none\n" }
   size = if table.is_by_year { "area by year" } else { unit.quantity(table.area) }
-  caption = "{heading}: {size}\n"
+  caption = "{account.title}: {size}\n"
   if table.rows.is_empty() { return caption + "No clearing or regrowth was reported.\n" }
 
-  var titles = Category.all.map(category => "{category.title}")
+  var titles = category_titles()
   if table.is_by_year { titles.push("Area") }
-  var lines: List<List<Text>> = [labeled("Year", titles)]
-  for row in table.rows {
+  var lines = table.rows.map(row => {
     var figures = unit.figures(row.areas)
     if table.is_by_year { figures.push(unit.figure(row.area())) }
-    lines.push(labeled("{row.year}", figures))
-  }
+    labeled("{row.year}", figures)
+  })
 
   lines.push(labeled("Total", unit.figures(totals(table))))
-  caption + unicode.format_table(lines, [Align.left] + titles.map(_ => Align.right))
+  caption + lay_out("Year", titles, lines)
 }
-
-fn labeled(label: Text, cells: [Text]) -> List<Text> { [label] + cells }
 
 pub fn tables(sections: [Section], unit: Unit) -> Text {
-  var blocks = List<Text>()
-  for section in sections {
-    blocks.push(banner(section.scope, section.area, unit))
-    blocks.push(account_table("Outside gardens", section.outside_gardens, unit))
-    blocks.push(account_table("Community gardens", section.gardens, unit))
-  }
-
-  blocks.join("\n")
+  spaced(sections.map(section => {
+    blocks = Account.all.map(account => account_table(account, section.table(account), unit))
+    section_text(section.scope, section.area, unit, blocks)
+  }))
 }
 
-fn write_account(edit writer: csv.Writer, scope: Scope, label: Text, table: Table, unit: Unit) {
+fn write_account(edit writer: csv.Writer, section: Section, account: Account, unit: Unit) {
+  table = section.table(account)
+
   // An exact figure is slow to work out, so one that's the same in every row is reused.
   fixed_total: Text? = if table.is_by_year { none } else { unit.figure(table.area) }
   for row in table.rows {
     total = fixed_total else unit.figure(row.area())
-    labels: List<Text> = [scope_kind(scope), scope_name(scope), label, "{row.year}"]
+    labels: List<Text> = scope_cells(section.scope) + [account.name, "{row.year}"]
     writer.write_row(labels + unit.figures(row.areas) + [total])
   }
 }
@@ -104,11 +115,11 @@ table scope_kind(scope: Scope) -> Str {
   :outside_named_areas => "outside_named_areas"
 }
 
-fn scope_name(scope: Scope) -> Text {
-  if scope is :named_area(name) { name } else { "" }
+fn scope_cells(scope: Scope) -> List<Text> {
+  [scope_kind(scope), if scope is :named_area(name) { name } else { "" }]
 }
 
-// For rows that begin with a scope's kind and name.
+// For rows that begin with a scope's cells.
 fn section_writer() -> csv.Writer {
   csv.Writer.for_people(',', [:general, :words], line_ending: :lf)
 }
@@ -120,8 +131,7 @@ pub fn spreadsheet(sections: [Section], unit: Unit) -> Text {
   for category in Category.all { header.push("{category.name}_{unit.symbol}") }
   writer.write_row(header + ["total_{unit.symbol}"])
   for section in sections {
-    write_account(edit writer, section.scope, "outside_gardens", section.outside_gardens, unit)
-    write_account(edit writer, section.scope, "gardens", section.gardens, unit)
+    for account in Account.all { write_account(edit writer, section, account, unit) }
   }
 
   "{byte_order_mark}{writer.take_text()}"
@@ -130,19 +140,14 @@ pub fn spreadsheet(sections: [Section], unit: Unit) -> Text {
 fn rotation_table(rows: [rotation.Row], unit: Unit) -> Text {
   if rows.is_empty() { return "No garden has years.\n" }
 
-  var lines: List<List<Text>> = [labeled("Year", Column.all.map(column => "{column.title}"))]
-  for row in rows { lines.push(labeled("{row.year}", unit.figures(row.areas))) }
-  unicode.format_table(lines, [Align.left] + Column.all.map(_ => Align.right))
+  lines = rows.map(row => labeled("{row.year}", unit.figures(row.areas)))
+  lay_out("Year", Column.all.map(column => "{column.title}"), lines)
 }
 
 pub fn rotation_tables(sections: [rotation.Section], unit: Unit) -> Text {
-  var blocks = List<Text>()
-  for section in sections {
-    blocks.push(banner(section.scope, section.area, unit))
-    blocks.push(rotation_table(section.rows, unit))
-  }
-
-  blocks.join("\n")
+  spaced(sections.map(section => {
+    section_text(section.scope, section.area, unit, [rotation_table(section.rows, unit)])
+  }))
 }
 
 // Writes CSV, with a row for each section and year.
@@ -152,7 +157,7 @@ pub fn rotation_spreadsheet(sections: [rotation.Section], unit: Unit) -> Text {
   writer.write_row(header + Column.all.map(column => "{column.name}_{unit.symbol}"))
   for section in sections {
     for row in section.rows {
-      labels: List<Text> = [scope_kind(section.scope), scope_name(section.scope), "{row.year}"]
+      labels: List<Text> = scope_cells(section.scope) + ["{row.year}"]
       writer.write_row(labels + unit.figures(row.areas))
     }
   }
@@ -160,23 +165,15 @@ pub fn rotation_spreadsheet(sections: [rotation.Section], unit: Unit) -> Text {
   "{byte_order_mark}{writer.take_text()}"
 }
 
-fn by_area_table(heading: Str, table: by_area.Table, unit: Unit) -> Text {
-  var lines: List<List<Text>> = [labeled("Where", Category.all.map(category => "{category.title}"))]
-  for line in table.lines {
-    lines.push(labeled(title(line.scope), unit.figures(line.row.areas)))
-  }
-
+fn by_area_table(account: Account, table: by_area.Table, unit: Unit) -> Text {
+  var lines = table.lines.map(line => labeled(title(line.scope), unit.figures(line.row.areas)))
   lines.push(labeled("Total", unit.figures(table.total.areas)))
-  "{heading}\n" + unicode.format_table(lines, [Align.left] + Category.all.map(_ => Align.right))
+  "{account.title}\n" + lay_out("Where", category_titles(), lines)
 }
 
 pub fn by_area_tables(page: by_area.Page, unit: Unit) -> Text {
-  blocks: List<Text> = [
-    "== {page.year} by area ==\n",
-    by_area_table("Outside gardens", page.outside_gardens, unit),
-    by_area_table("Community gardens", page.gardens, unit),
-  ]
-  blocks.join("\n")
+  blocks = Account.all.map(account => by_area_table(account, page.table(account), unit))
+  under_banner("{page.year} by area", blocks)
 }
 
 // Semicolons separate a trapezoid's names, so one that could be misread is quoted as in CSV.
@@ -185,11 +182,9 @@ fn list_item(name: Str) -> Text {
 }
 
 fn account_label(years: GardenYears) -> Text {
-  if years.is_shifting() {
-    return "gardens " + years.spans.map(span => "{span}").join(" ")
-  }
-
-  if years.is_always() { "gardens" } else { "outside_gardens" }
+  if years.is_never() { return Account.outside_gardens.name }
+  if years.is_always() { return Account.gardens.name }
+  "{Account.gardens.name} " + years.spans.map(span => "{span}").join(" ")
 }
 
 // Writes CSV, with a row for each trapezoid. There may be millions, so they're printed one by one.
