@@ -1,20 +1,18 @@
 import ./gardens { Span }
-import ./overlay { Overlay, Role }
+import ./overlay { Overlay }
 import ./shapes { box, outline }
-
-// The territory is a strip 1 meter wide and 4 long, and each outline is a stretch of it.
-type Along = Int where 0 <= it <= 5
-
-fn strip(stretches: [(Role, Along, Along)]) -> List<Outline> {
-  [outline(:territory, box(0, 0, 4, 1))]
-    + stretches.map(((role, west, east)) => outline(role, box(west, 0, east, 1)))
-}
+import ./world { Along, Mark, marked_strip, strip }
 
 fn page_of(outlines: [Outline], year: Year) -> Page {
   Page(outlines, Overlay(outlines).patches, year)
 }
 
 fn figures(row: Row) -> Text { row.areas.map(area => "{area.exact()}").join(" ") }
+
+// Lists the figures as the ledger's sections would, with the total as the whole territory's.
+fn Table.by_scope(self) -> List<(Scope, Text)> {
+  [(Scope.whole_territory, figures(@total))] + @lines.map(line => (line.scope, figures(line.row)))
+}
 
 test "ground that two areas share is in both of their lines, and once in the total" {
   outlines = strip([
@@ -37,35 +35,8 @@ test "a page needs a named area and a report, though both may miss the territory
   expect page_of(strip([(:clearing(2020), 0, 1)]), 2020) fails :no_named_area
 }
 
-type Recent = Year where 2020 <= it <= 2024
-
-type Mark =
-  | garden_from(Recent?)
-  | garden_until(Recent)
-  | east
-  | west
-  | cleared(Recent)
-  | regrown(Recent)
-
-fn Mark.role(self) -> Role {
-  match self {
-    :garden_from(first) => :garden(Span { first })
-    :garden_until(last) => :garden(Span { last })
-    :east => :named_area("East")
-    :west => :named_area("West")
-    :cleared(year) => :clearing(year)
-    :regrown(year) => :regrowth(year)
-  }
-}
-
-// Lists the figures as the ledger's sections would, with the total as the whole territory's.
-fn Table.by_scope(self) -> List<(Scope, Text)> {
-  [(Scope.whole_territory, figures(@total))] + @lines.map(line => (line.scope, figures(line.row)))
-}
-
 test "each year's page has the ledger's figures" (marked: List<(Mark, Along, Along)>) {
-  stretches = marked.map(((mark, west, east)) => (mark.role(), west, east))
-  outlines = strip(stretches) + [outline(:named_area("Middle"), box(1, 0, 3, 1))]
+  outlines = marked_strip(marked) + [outline(:named_area("Middle"), box(1, 0, 3, 1))]
   sections = ledger.sections(outlines, Overlay(outlines).patches)
   for at, row in sections[0].gardens.rows {
     page = page_of(outlines, row.year)

@@ -1,3 +1,5 @@
+import ./world { Recent, span_between }
+
 fn span(first: Year?, last: Year?) -> Span { Span { first, last } }
 fn joined(spans: [Span]) -> Text { GardenYears(spans).spans.map(found => "{found}").join(" ") }
 
@@ -21,10 +23,8 @@ test "ground is always a garden only if both ends are open and no year is missed
   expect GardenYears([]).is_never()
 }
 
-type Recent = Year where 2020 <= it <= 2029
-
 test "joining keeps just the years that were given, in any order" (ends: List<(Recent?, Recent?)>) {
-  spans = ends.map(((a, b)) => if is_in_order(a, b) { span(a, b) } else { span(b, a) })
+  spans = ends.map(((a, b)) => span_between(a, b))
   years = GardenYears(spans)
   expect GardenYears(spans.reversed() + spans) == years
   for year in 2019..=2030 {

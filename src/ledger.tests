@@ -1,28 +1,15 @@
 import ./overlay { Overlay, Role }
 import ./shapes { box, outline }
+import ./world { Along, Mark, Recent }
 
 // The model follows each square meter of a small world through the years, one report at a time.
-type Near = Int where 0 <= it <= 5
-type Recent = Year where 2020 <= it <= 2024
-type Mark = garden(Recent?, Recent?) | east | west | cleared(Recent) | regrown(Recent)
-data Rectangle { x1: Near, y1: Near, x2: Near, y2: Near }
+data Rectangle { x1: Along, y1: Along, x2: Along, y2: Along }
 
 fn Rectangle.has(self, x: Int, y: Int) -> Bool {
   min(@x1, @x2) <= x < max(@x1, @x2) and min(@y1, @y2) <= y < max(@y1, @y2)
 }
 
 fn Rectangle.drawn(self, role: Role) -> Outline { outline(role, box(@x1, @y1, @x2, @y2)) }
-
-fn Mark.role(self) -> Role {
-  match self {
-    :garden(a, b) if gardens.is_in_order(a, b) => :garden(Span { first: a, last: b })
-    :garden(a, b) => :garden(Span { first: b, last: a })
-    :east => :named_area("East")
-    :west => :named_area("West")
-    :cleared(year) => :clearing(year)
-    :regrown(year) => :regrowth(year)
-  }
-}
 
 table next_category(before: Category, is_cleared: Bool, is_regrown: Bool) -> Category {
   :never_cleared                | true  | _    => :first_clearing
@@ -55,7 +42,7 @@ fn model_is_garden(marks: [Mark], year: Int) -> Bool {
 
 fn expect_account(table: Table, squares: [List<Mark>], account: Account) {
   is_garden = account == :gardens
-  years = List.filled_by(7, at => 2019 + at)
+  years = List.filled_by(12, at => 2019 + at)  // This runs a year past each end of Recent.
   ever = squares.count(marks => years.any(year => model_is_garden(marks, year) == is_garden))
   expect "{table.area.exact()}" == "{ever}"
   for row in table.rows {

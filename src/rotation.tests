@@ -1,19 +1,14 @@
 import ./gardens { Span }
 import ./overlay { Overlay, Role }
-import ./shapes { box, outline }
+import ./world { Along, Mark, marked_strip, strip }
 
-// The territory is a strip 1 meter wide, and each outline is a stretch of it.
-type Along = Int where 0 <= it <= 5
-
-fn rows_of(stretches: [(Role, Along, Along)]) -> List<Row> {
-  outlines = [outline(:territory, box(0, 0, 4, 1))]
-    + stretches.map(((role, west, east)) => outline(role, box(west, 0, east, 1)))
-  sections(outlines, Overlay(outlines).patches)[0].rows
+fn sections_of(outlines: [Outline]) -> List<Section> {
+  sections(outlines, Overlay(outlines).patches)
 }
 
 // Lists the year and the figures of each row, for one square meter that has all of these roles.
 fn lines_of(roles: [Role]) -> List<Text> {
-  rows_of(roles.map(role => (role, 0, 1))).map(row => {
+  sections_of(strip(roles.map(role => (role, 0, 1))))[0].rows.map(row => {
     "{row.year}: " + row.areas.map(area => "{area.exact()}").join(" ")
   })
 }
@@ -42,25 +37,15 @@ test "the earliest and latest years have a year before and after them" {
     == ["1000: 1 0 0 0 1 1", "9999: 0 0 1 0 1 0"]
 }
 
-type Recent = Year where 2020 <= it <= 2029
-type Mark = garden(Recent?, Recent?) | cleared(Recent) | regrown(Recent)
-
-fn Mark.role(self) -> Role {
-  match self {
-    :garden(a, b) => if gardens.is_in_order(a, b) { garden(a, b) } else { garden(b, a) }
-    :cleared(year) => :clearing(year)
-    :regrown(year) => :regrowth(year)
-  }
-}
-
 test "rotation balances" (marked: List<(Mark, Along, Along)>) {
-  rows = rows_of(marked.map(((mark, west, east)) => (mark.role(), west, east)))
-  figures = rows.map(row => row.areas.map(area => area.rounded()))
-  for at, row in figures {
-    in_use = row[Int(Column.in_use)]
-    expect row[..4].sum() == in_use
-    if figures.get(at + 1) is some(next) {
-      expect in_use - row[Int(Column.left_fallow)] == next[Int(Column.carried_over)]
+  for section in sections_of(marked_strip(marked)) {
+    figures = section.rows.map(row => row.areas.map(area => area.rounded()))
+    for at, row in figures {
+      in_use = row[Int(Column.in_use)]
+      expect row[..4].sum() == in_use
+      if figures.get(at + 1) is some(next) {
+        expect in_use - row[Int(Column.left_fallow)] == next[Int(Column.carried_over)]
+      }
     }
   }
 }
