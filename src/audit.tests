@@ -1,5 +1,5 @@
 import ./geometry { max_meters }
-import ./shapes { box, ring }
+import ./shapes { SmallRings, box, placed, ring }
 
 data Piece { trapezoid: Trapezoid, windings: Windings }
 
@@ -20,15 +20,9 @@ fn balances(rings: [Ring], pieces: [Piece]) -> Bool {
   audit.is_balanced()
 }
 
-type Near = Int where -3 <= it <= 3
-type SmallRing = List<(Near, Near)> where it.size <= 8
-type SmallRings = List<SmallRing> where it.size <= 4
-
 test "a right slicing passes, even across the whole grid" (small: SmallRings, is_huge: Bool) {
   spread = if is_huge { max_meters - 3 } else { 0 }
-  rings = small.map(
-    corners => ring(corners.map(((x, y)) => (x + x.sign() * spread, y + y.sign() * spread)))
-  )
+  rings = placed(small, near => near + near.sign() * spread)
   expect balances(rings, pieces_of(rings))
 }
 

@@ -1,15 +1,7 @@
 import big { Integer }
 import ./area { Area, Fraction }
 import ./geometry { Corner, Line, max_meters }
-
-// On a grid this small, edges often touch, overlap and meet several at a point.
-type Near = Int where -3 <= it <= 3
-type SmallRing = List<(Near, Near)> where it.size <= 8
-type SmallRings = List<SmallRing> where it.size <= 6
-
-fn placed(rings: [SmallRing], place: fn(Near) -> Int) -> List<Ring> {
-  rings.map(ring => ring.map(((x, y)) => Corner { x: place(x), y: place(y) }))
-}
+import ./shapes { SmallRing, SmallRings, placed }
 
 fn sides(ring: Ring) -> List<(Corner, Corner)> {
   List.filled_by(ring.size, at => (ring[at], ring[(at + 1) % ring.size]))
