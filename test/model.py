@@ -307,8 +307,25 @@ def account_label(gardens):
     return " ".join(["gardens", *spans]).strip() if spans else "outside_gardens"
 
 
-def check_trapezoids(layers):
-    """Checks each listed trapezoid against the model at its middle. Returns their area."""
+def check_ledger(layers, ground, warnings):
+    expected = model_ledger(layers, ground)
+    printed = Counter()
+    output = run(layers, "--csv", "--exact")
+    for row in csv_rows(output):
+        for category in CATEGORIES:
+            cell = row["scope"], row["name"], row["account"], row["year"], category
+            printed[cell] += mixed_number(row[f"{category}_m2"])
+    assert output.stderr.splitlines() == warnings, (layers, output.stderr, warnings)
+    for cell in printed.keys() | expected.keys():
+        assert printed[cell] == expected[cell], (layers, cell, printed[cell], expected[cell])
+    tables = unpadded(run(layers))
+    for line, expected_line in zip_longest(tables, model_tables(layers, ground, expected)):
+        assert line == expected_line, (layers, line, expected_line)
+    seen.update(cell[-1] for cell in expected)
+
+
+def check_trapezoids(layers, ground):
+    """Checks each listed trapezoid against the model at its middle, and then their total area."""
     total = 0
     for row in csv_rows(run(layers, "--trapezoids")):
         west, east, *heights = map(mixed_number, list(row.values())[:6])
@@ -326,7 +343,7 @@ def check_trapezoids(layers):
         if len(spans) > 1:
             seen.add("several spans")
         total += area
-    return total
+    assert total == sum(area for area, _ in ground), layers
 
 
 def check_rotation(layers, ground, warnings):
@@ -424,27 +441,12 @@ for (seed, reach), has_years in product(maps, [False, True]):
         for _, rings in outlines:
             if idle_rings(rings):
                 rings.pop()
-    printed = Counter()
-    output = run(layers, "--csv", "--exact")
-    for row in csv_rows(output):
-        for category in CATEGORIES:
-            cell = row["scope"], row["name"], row["account"], row["year"], category
-            printed[cell] += mixed_number(row[f"{category}_m2"])
     ground = list(survey(layers))
     warnings = [f"forest-ledger: warning: {warning}" for warning in model_warnings(layers, ground)]
-    assert output.stderr.splitlines() == warnings, (seed, output.stderr, warnings)
-    expected = model_ledger(layers, ground)
-    for cell in printed.keys() | expected.keys():
-        assert printed[cell] == expected[cell], (seed, cell, printed[cell], expected[cell])
-    tables = unpadded(run(layers))
-    for line, expected_line in zip_longest(tables, model_tables(layers, ground, expected)):
-        assert line == expected_line, (seed, line, expected_line)
-    year = next(iter(expected))[3]
-    whole = (area for cell, area in expected.items() if (cell[0], cell[3]) == ("territory", year))
-    assert check_trapezoids(layers) == sum(whole), seed
+    check_ledger(layers, ground, warnings)
+    check_trapezoids(layers, ground)
     check_rotation(layers, ground, warnings)
     check_by_area(layers, ground, warnings)
-    seen |= {cell[-1] for cell in expected}
 assert seen == {
     *CATEGORIES, *ROTATION_COLUMNS,
     "gardens", "outside_gardens", "..Y", "Y..Y", "Y", "Y..", "several spans",
