@@ -44,7 +44,7 @@ pub fn History.category(self, year: Year) -> Category {
   }
 }
 
-spec fn History.sets_regrowth_aside(self, year: Year) -> Bool {
+pub spec fn History.sets_regrowth_aside(self, year: Year) -> Bool {
   @regrown.has(year) and (@cleared.has(year) or @category(year) == :never_cleared)
 }
 

@@ -108,7 +108,11 @@ fn Coverage.new(outlines: [Outline], take covering: List<Size>) -> Coverage {
 // With every report, a clearing that's traced afresh in n years could make 2^n patches.
 fn Coverage.into_ground(take self) -> Ground {
   claim result.garden_years == @garden_years and result.named_areas == @named_areas
-  claim every year: Year { result.history.category(year) == @reports.category(year) }
+  claim every year: Year {
+    result.history.category(year) == @reports.category(year)
+      and result.history.condition_before(year) == @reports.condition_before(year)
+      and result.history.sets_regrowth_aside(year) == @reports.sets_regrowth_aside(year)
+  }
 
   Ground {
     history: @reports.without_repeats(),
