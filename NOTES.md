@@ -15,7 +15,6 @@
 These are the ones that neither SPEC.md nor README.md gives.
 
 ### Reports and years
-- A clearing on ground whose regrowth was set aside for having no earlier clearing is a first clearing. If the ground was cleared before the records begin, add a clearing outline with an earlier year.
 - Regrowth that's reported again, on ground that's still regrowing, isn't counted again and gets no warning.
 - A year has four digits, and may be written as a number or as text.
 - A year has a row even if all of its reports miss the territory. With no reports at all, `--csv` prints only its header.
